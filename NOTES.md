@@ -1,0 +1,14 @@
+# Notes
+
+## Open questions
+- **Do "the pieces" of a removal include the components that it doesn't touch?** We say no. The pieces are what's left of the one component that held the node or edge, so the cost of listing them doesn't grow with the rest of the graph.
+- **Does a piece list its edges?** We say no. A piece is a list of nodes, and its size is their number.
+- **Does "once nodes are numbered" cover edges too?** We say yes. Edge ids are sorted along with node ids, and a question about an id starts with a binary search for its number. Callers who already have numbers can skip both.
+
+## Rules that must always hold
+1. An edge is called a bridge exactly when deleting it leaves no way between its two ends.
+2. A node is called a cut node exactly when deleting it parts two other nodes that were connected.
+3. The pieces of a removal are what a search would find afterward. Nobody is left out, listed twice, or put with someone that they can't reach.
+4. A block is a largest connected part that no single node's loss splits, and each component's blocks and cut nodes form one tree.
+5. The order in which I list my nodes, my edges or an edge's two ends never changes an answer.
+6. Once ids are numbered, the analysis takes linear time, and listing pieces takes time in proportion to their size, however deep or lopsided my graph is.
