@@ -1,0 +1,80 @@
+// A depth-first search of a whole graph, which leaves one tree for each connected component.
+//
+// A node's *position* is its place in the order of the search, so a subtree is a run of positions
+// that begins with its top. An edge that's in no tree is a *back edge*, and always joins a node to
+// itself or to one of its ancestors.
+
+import ./graph { Adjacency, Graph }
+
+// Where a node stands in its tree. All but `edge` are positions.
+pub data Visit {
+  root: Size,
+  parent: Size,  // A root is its own parent.
+  edge: Size?,   // The edge to the parent, which a root doesn't have.
+  end: Size,     // One past the last of its descendants.
+}
+
+pub data Forest {
+  nodes: List<Size>,      // The node at each position.
+  visits: List<Visit>,    // The visit at each position.
+  positions: List<Size>,  // The position of each node.
+}
+
+// Each tree's root is the lowest node of its component, and the trees are in order of their roots.
+pub fn Forest.of(graph: Graph, adjacency: Adjacency) -> Forest {
+  positions = List<Size>.filled(graph.node_count, graph.node_count)
+  var forest = Forest { nodes: [], visits: [], positions }
+  var next_exits = List<Size>()
+  for node in 0..graph.node_count {
+    if not forest.has_visited(node) { forest.grow_tree(adjacency, node, edit next_exits) }
+  }
+
+  forest
+}
+
+// Backs up by the parents and not by recursion, so that a long path can't overflow the stack.
+// `next_exits` has the first exit that hasn't been tried from each position.
+fn Forest.grow_tree(edit self, adjacency: Adjacency, start: Size, edit next_exits: List<Size>) {
+  root = @nodes.size
+  @add(start, Visit { root, parent: root, edge: none, end: 0 })
+  next_exits.push(adjacency.starts[start])
+
+  var at: Size = root
+  loop {
+    if next_exits[at] < adjacency.starts[@nodes[at] + 1] {
+      exit = adjacency.exits[next_exits[at]]
+      next_exits[at] += 1
+      if not @has_visited(exit.to) {
+        @add(exit.to, Visit { root, parent: at, edge: exit.edge, end: 0 })
+        next_exits.push(adjacency.starts[exit.to])
+        at = @nodes.size - 1
+      }
+    } else {
+      @visits[at].end = @nodes.size
+      if at == root { return }
+      at = @visits[at].parent
+    }
+  }
+}
+
+// Until a node is visited, its position is the number of nodes.
+fn Forest.has_visited(self, node: Size) -> Bool { @positions[node] < @positions.size }
+
+fn Forest.add(edit self, node: Size, visit: Visit) {
+  @positions[node] = @nodes.size
+  @nodes.push(node)
+  @visits.push(visit)
+}
+
+// Returns the nodes of the subtree whose top is at a position.
+pub fn Forest.subtree(self, top: Size) -> [Size] { @nodes[top..@visits[top].end] }
+
+// Returns the position of each tree's root.
+pub fn Forest.roots(self) -> List<Size> {
+  var roots = List<Size>()
+  for at, visit in @visits {
+    if visit.root == at { roots.push(at) }
+  }
+
+  roots
+}
