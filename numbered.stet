@@ -1,0 +1,68 @@
+// The analysis of a graph whose nodes and edges are already numbered from 0. It takes linear time.
+//
+// As with an index into a list, it's a panic to give a number that's out of range.
+
+pub module
+
+import ./core/chains { Chains }
+import ./core/forest { Forest }
+import ./core/graph as graphs { Adjacency }
+
+pub type Graph = graphs.Graph
+pub type Ends = graphs.Ends
+
+pub type Analysis { graph: Graph, forest: Forest, chains: Chains, is_cut: List<Bool> }
+
+pub fn analyze(take graph: Graph) -> Analysis {
+  adjacency = Adjacency.of(graph)
+  forest = Forest.of(graph, adjacency)
+  chains = Chains.of(forest, adjacency)
+  is_cut = chains.find_cuts(forest)
+  Analysis { graph, forest, chains, is_cut }
+}
+
+// Whether deleting an edge would leave no way between its ends. It takes constant time.
+pub fn Analysis.is_bridge(self, edge: Size) -> Bool {
+  require edge < @graph.edges.size
+
+  below = @lower_end(edge)
+  @forest.visits[below].edge == edge and not @chains.covers(below)
+}
+
+// Whether deleting a node would part two others that are connected. It takes constant time.
+pub fn Analysis.is_cut_node(self, node: Size) -> Bool {
+  require node < @graph.node_count
+
+  @is_cut[@forest.positions[node]]
+}
+
+// Returns the bridges in ascending order.
+pub fn Analysis.bridges(self) -> List<Size> {
+  var bridges = List<Size>()
+  for edge in 0..@graph.edges.size {
+    if @is_bridge(edge) { bridges.push(edge) }
+  }
+
+  bridges
+}
+
+// Returns the cut nodes in ascending order.
+pub fn Analysis.cut_nodes(self) -> List<Size> {
+  var cut_nodes = List<Size>()
+  for node in 0..@graph.node_count {
+    if @is_cut_node(node) { cut_nodes.push(node) }
+  }
+
+  cut_nodes
+}
+
+// Returns the nodes of each connected component. The components are in order of their lowest nodes.
+pub fn Analysis.components(self) -> List<List<Size>> {
+  @forest.roots().map(root => copy @forest.subtree(root))
+}
+
+// Returns the position of the end of an edge that's farther from the root.
+fn Analysis.lower_end(self, edge: Size) -> Size {
+  ends = @graph.edges[edge]
+  max(@forest.positions[ends.a], @forest.positions[ends.b])
+}

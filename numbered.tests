@@ -1,0 +1,39 @@
+import ./tests/model
+import ./tests/samples { SmallNode, each_graph, graph_of, small_graph, sparse_graph }
+
+fn sorted_pieces(pieces: [List<Size>]) -> List<List<Size>> {
+  pieces.map(piece => piece.sorted()).sorted()
+}
+
+fn expect_model_answers(graph: Graph) {
+  analysis = analyze(graph)
+  expect analysis.bridges() == model.bridges(graph)
+  expect analysis.cut_nodes() == model.cut_nodes(graph)
+  expect analysis.components().map(nodes => nodes.sorted()) == model.components(graph, :nothing)
+}
+
+test "every simple graph of up to 5 nodes agrees with deleting and searching" {
+  each_graph(each(0..=5), 1, expect_model_answers)
+}
+
+test "every graph of 4 nodes with doubled edges agrees with deleting and searching" {
+  each_graph(4, 2, expect_model_answers)
+}
+
+test "small graphs agree with deleting and searching" (pairs: List<(SmallNode, SmallNode)>) {
+  expect_model_answers(small_graph(pairs))
+}
+
+test "sparse graphs agree with deleting and searching" (seed: u64) {
+  expect_model_answers(sparse_graph(seed, 24))
+}
+
+test "two triangles that share a node have a cut node and no bridge" {
+  analysis = analyze(graph_of(5, [(0, 1), (1, 2), (2, 0), (2, 3), (3, 4), (4, 2)]))
+  expect analysis.bridges().is_empty() and analysis.cut_nodes() == [2]
+}
+
+test "a doubled edge isn't a bridge, and a self-loop makes no cut node" {
+  analysis = analyze(graph_of(3, [(0, 1), (1, 0), (1, 2), (2, 2), (0, 0)]))
+  expect analysis.bridges() == [2] and analysis.cut_nodes() == [1]
+}

@@ -1,0 +1,43 @@
+// The slow and obvious answers: delete the node or edge, and search what remains. This calls none
+// of the package's code.
+
+import ../core/graph { Graph }
+
+pub type Loss = nothing | node(Int) | edge(Int)
+
+// Returns the components that remain, each in ascending order, and in order of their lowest nodes.
+pub fn components(graph: Graph, loss: Loss) -> List<List<Size>> {
+  var found = List<List<Size>>()
+  for node in 0..graph.node_count {
+    if loss == :node(node) or found.any(component => component.has(node)) { continue }
+    found.push(search(graph, loss, node))
+  }
+
+  found
+}
+
+fn search(graph: Graph, loss: Loss, start: Size) -> List<Size> {
+  var reached: List<Size> = [start]
+  loop {
+    size_before = reached.size
+    for edge, ends in graph.edges {
+      if loss == :edge(edge) or loss == :node(ends.a) or loss == :node(ends.b) { continue }
+      if reached.has(ends.a) { reached.push_unique(ends.b) }
+      if reached.has(ends.b) { reached.push_unique(ends.a) }
+    }
+
+    if reached.size == size_before { return reached.sorted() }
+  }
+}
+
+pub fn bridges(graph: Graph) -> List<Size> {
+  before = components(graph, :nothing).size
+  numbers(graph.edges.size).filter(edge => components(graph, :edge(edge)).size > before)
+}
+
+pub fn cut_nodes(graph: Graph) -> List<Size> {
+  before = components(graph, :nothing).size
+  numbers(graph.node_count).filter(node => components(graph, :node(node)).size > before)
+}
+
+fn numbers(count: Size) -> List<Size> { List<Size>.filled_by(count, number => number) }
