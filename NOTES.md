@@ -12,3 +12,6 @@
 4. A block is a largest connected part that no single node's loss splits, and each component's blocks and cut nodes form one tree.
 5. The order in which I list my nodes, my edges or an edge's two ends never changes an answer.
 6. Once ids are numbered, the analysis takes linear time, and listing pieces takes time in proportion to their size, however deep or lopsided my graph is.
+
+## Other rules
+- The order of pieces, and of the nodes in a piece or a component, isn't promised beyond rule 5. They aren't sorted, since that would cost more than rule 6 allows.

@@ -7,6 +7,7 @@ pub module
 import ./core/chains { Chains }
 import ./core/forest { Forest }
 import ./core/graph as graphs { Adjacency }
+import ./core/pieces
 
 pub type Graph = graphs.Graph
 pub type Ends = graphs.Ends
@@ -59,6 +60,24 @@ pub fn Analysis.cut_nodes(self) -> List<Size> {
 // Returns the nodes of each connected component. The components are in order of their lowest nodes.
 pub fn Analysis.components(self) -> List<List<Size>> {
   @forest.roots().map(root => copy @forest.subtree(root))
+}
+
+// Returns what would be left of an edge's component without it: two pieces for a bridge, or else
+// one. The time is in proportion to the number of nodes in them.
+pub fn Analysis.pieces_without_edge(self, edge: Size) -> List<List<Size>> {
+  require edge < @graph.edges.size
+
+  below = @lower_end(edge)
+  if @is_bridge(edge) { return pieces.around_bridge(@forest, below) }
+  [copy @forest.subtree(@forest.visits[below].root)]
+}
+
+// Returns what would be left of a node's component without it: several pieces for a cut node, none
+// for a node that's alone, or else one. The time is in proportion to the number of nodes in them.
+pub fn Analysis.pieces_without_node(self, node: Size) -> List<List<Size>> {
+  require node < @graph.node_count
+
+  pieces.around_node(@forest, @chains, @forest.positions[node])
 }
 
 // Returns the position of the end of an edge that's farther from the root.

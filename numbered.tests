@@ -1,8 +1,8 @@
 import ./tests/model
 import ./tests/samples { SmallNode, each_graph, graph_of, small_graph, sparse_graph }
 
-fn sorted_pieces(pieces: [List<Size>]) -> List<List<Size>> {
-  pieces.map(piece => piece.sorted()).sorted()
+fn in_order(groups: [List<Size>]) -> List<List<Size>> {
+  groups.map(nodes => nodes.sorted()).sorted()
 }
 
 fn expect_model_answers(graph: Graph) {
@@ -10,6 +10,13 @@ fn expect_model_answers(graph: Graph) {
   expect analysis.bridges() == model.bridges(graph)
   expect analysis.cut_nodes() == model.cut_nodes(graph)
   expect analysis.components().map(nodes => nodes.sorted()) == model.components(graph, :nothing)
+  for edge, ends in graph.edges {
+    expect in_order(analysis.pieces_without_edge(edge)) == model.pieces(graph, :edge(edge), ends.a)
+  }
+
+  for node in 0..graph.node_count {
+    expect in_order(analysis.pieces_without_node(node)) == model.pieces(graph, :node(node), node)
+  }
 }
 
 test "every simple graph of up to 5 nodes agrees with deleting and searching" {
@@ -36,4 +43,12 @@ test "two triangles that share a node have a cut node and no bridge" {
 test "a doubled edge isn't a bridge, and a self-loop makes no cut node" {
   analysis = analyze(graph_of(3, [(0, 1), (1, 0), (1, 2), (2, 2), (0, 0)]))
   expect analysis.bridges() == [2] and analysis.cut_nodes() == [1]
+}
+
+test "the pieces leave out other components, and a lone node leaves none" {
+  analysis = analyze(graph_of(7, [(0, 1), (1, 2), (1, 3), (4, 5), (6, 6)]))
+  expect analysis.pieces_without_node(1) == [[0], [2], [3]]
+  expect analysis.pieces_without_edge(3) == [[4], [5]]
+  expect analysis.pieces_without_edge(4) == [[6]]
+  expect analysis.pieces_without_node(6).is_empty()
 }

@@ -30,6 +30,12 @@ fn search(graph: Graph, loss: Loss, start: Size) -> List<Size> {
   }
 }
 
+// Returns what remains of the component that held a node before the loss.
+pub fn pieces(graph: Graph, loss: Loss, member: Size) -> List<List<Size>> {
+  whole = search(graph, :nothing, member)
+  components(graph, loss).filter(piece => whole.has(piece[0]))
+}
+
 pub fn bridges(graph: Graph) -> List<Size> {
   before = components(graph, :nothing).size
   numbers(graph.edges.size).filter(edge => components(graph, :edge(edge)).size > before)
