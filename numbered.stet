@@ -4,6 +4,7 @@
 
 pub module
 
+import ./core/blocks
 import ./core/chains { Chains }
 import ./core/forest { Forest }
 import ./core/graph as graphs { Adjacency }
@@ -11,6 +12,9 @@ import ./core/pieces
 
 pub type Graph = graphs.Graph
 pub type Ends = graphs.Ends
+pub type Block = blocks.Block<Size, Size>
+pub type BlockTree = blocks.BlockTree<Size, Size>
+pub type Link = blocks.Link
 
 pub type Analysis { graph: Graph, forest: Forest, chains: Chains, is_cut: List<Bool> }
 
@@ -26,7 +30,7 @@ pub fn analyze(take graph: Graph) -> Analysis {
 pub fn Analysis.is_bridge(self, edge: Size) -> Bool {
   require edge < @graph.edges.size
 
-  below = @lower_end(edge)
+  below = @forest.lower_end(@graph.edges[edge])
   @forest.visits[below].edge == edge and not @chains.covers(below)
 }
 
@@ -62,12 +66,22 @@ pub fn Analysis.components(self) -> List<List<Size>> {
   @forest.roots().map(root => copy @forest.subtree(root))
 }
 
+// Builds the tree of blocks and cut nodes for each component, in the same order as `components`.
+pub fn Analysis.block_trees(self) -> List<BlockTree> { blocks.trees(@graph, @forest, @chains) }
+
+// Builds the blocks of all the components, in the order that `block_trees` has them.
+pub fn Analysis.blocks(self) -> List<Block> {
+  var all = List<Block>()
+  for tree in take @block_trees() { all.append(tree.blocks) }
+  all
+}
+
 // Returns what would be left of an edge's component without it: two pieces for a bridge, or else
 // one. The time is in proportion to the number of nodes in them.
 pub fn Analysis.pieces_without_edge(self, edge: Size) -> List<List<Size>> {
   require edge < @graph.edges.size
 
-  below = @lower_end(edge)
+  below = @forest.lower_end(@graph.edges[edge])
   if @is_bridge(edge) { return pieces.around_bridge(@forest, below) }
   [copy @forest.subtree(@forest.visits[below].root)]
 }
@@ -78,10 +92,4 @@ pub fn Analysis.pieces_without_node(self, node: Size) -> List<List<Size>> {
   require node < @graph.node_count
 
   pieces.around_node(@forest, @chains, @forest.positions[node])
-}
-
-// Returns the position of the end of an edge that's farther from the root.
-fn Analysis.lower_end(self, edge: Size) -> Size {
-  ends = @graph.edges[edge]
-  max(@forest.positions[ends.a], @forest.positions[ends.b])
 }

@@ -7,9 +7,11 @@ fn in_order(groups: [List<Size>]) -> List<List<Size>> {
 
 fn expect_model_answers(graph: Graph) {
   analysis = analyze(graph)
+  components = model.components(graph, :nothing)
+  cut_nodes = model.cut_nodes(graph)
   expect analysis.bridges() == model.bridges(graph)
-  expect analysis.cut_nodes() == model.cut_nodes(graph)
-  expect analysis.components().map(nodes => nodes.sorted()) == model.components(graph, :nothing)
+  expect analysis.cut_nodes() == cut_nodes
+  expect analysis.components().map(nodes => nodes.sorted()) == components
   for edge, ends in graph.edges {
     expect in_order(analysis.pieces_without_edge(edge)) == model.pieces(graph, :edge(edge), ends.a)
   }
@@ -17,6 +19,31 @@ fn expect_model_answers(graph: Graph) {
   for node in 0..graph.node_count {
     expect in_order(analysis.pieces_without_node(node)) == model.pieces(graph, :node(node), node)
   }
+
+  expect analysis.blocks().map(block => (block.nodes, block.edges)).sorted() == model.blocks(graph)
+  trees = analysis.block_trees()
+  expect trees.size == components.size
+  for i, tree in trees { expect_tree_of(components[i], cut_nodes, tree) }
+}
+
+fn expect_tree_of(component: [Size], cut_nodes: [Size], tree: BlockTree) {
+  expect Set.of(tree.blocks.flat_map(block => block.nodes)) == Set.of(component)
+  expect tree.cut_nodes == cut_nodes.filter(node => component.has(node))
+
+  var links = List<Link>()
+  for cut_node, node in tree.cut_nodes {
+    for block in 0..tree.blocks.size {
+      if tree.blocks[block].nodes.has(node) { links.push(Link { cut_node, block }) }
+    }
+  }
+
+  expect tree.links == links
+
+  // A tree is connected, and has one edge fewer than it has nodes.
+  node_count = tree.blocks.size + tree.cut_nodes.size
+  edges = links.map(link => Ends { a: link.block, b: tree.blocks.size + link.cut_node })
+  expect edges.size == node_count - 1
+  expect model.components(Graph { node_count, edges }, :nothing).size == 1
 }
 
 test "every simple graph of up to 5 nodes agrees with deleting and searching" {
@@ -51,4 +78,13 @@ test "the pieces leave out other components, and a lone node leaves none" {
   expect analysis.pieces_without_edge(3) == [[4], [5]]
   expect analysis.pieces_without_edge(4) == [[6]]
   expect analysis.pieces_without_node(6).is_empty()
+}
+
+test "a lone node is a block, and a self-loop is in none" {
+  analysis = analyze(graph_of(4, [(0, 0), (1, 2), (2, 2)]))
+  expect analysis.blocks() == [
+    Block { nodes: [0], edges: [] },
+    Block { nodes: [1, 2], edges: [1] },
+    Block { nodes: [3], edges: [] },
+  ]
 }

@@ -4,7 +4,7 @@
 // that begins with its top. An edge that's in no tree is a *back edge*, and always joins a node to
 // itself or to one of its ancestors.
 
-import ./graph { Adjacency, Graph }
+import ./graph { Adjacency, Ends, Graph }
 
 // Where a node stands in its tree. All but `edge` are positions.
 pub data Visit {
@@ -68,6 +68,9 @@ fn Forest.add(edit self, node: Size, visit: Visit) {
 
 // Returns the nodes of the subtree whose top is at a position.
 pub fn Forest.subtree(self, top: Size) -> [Size] { @nodes[top..@visits[top].end] }
+
+// Returns the position of the end of an edge that's farther from the root.
+pub fn Forest.lower_end(self, ends: Ends) -> Size { max(@positions[ends.a], @positions[ends.b]) }
 
 // Returns the position of each tree's root.
 pub fn Forest.roots(self) -> List<Size> {

@@ -46,4 +46,33 @@ pub fn cut_nodes(graph: Graph) -> List<Size> {
   numbers(graph.node_count).filter(node => components(graph, :node(node)).size > before)
 }
 
+// Returns the nodes and the edges of each block, sorted. Two edges are in the same block if they're
+// connected, and what's left of them stays connected whichever node is lost.
+pub fn blocks(graph: Graph) -> List<(List<Size>, List<Size>)> {
+  losses = numbers(graph.node_count).map(node => Loss.node(node)) + [Loss.nothing]
+  outcomes = losses.map(loss => components(graph, loss))
+  edges = numbers(graph.edges.size).filter(edge => graph.edges[edge].a != graph.edges[edge].b)
+
+  // For each edge, the pieces that it touches after each loss.
+  fates = graph.edges.map(ends => {
+    outcomes.map(pieces => pieces.filter(piece => piece.has(ends.a) or piece.has(ends.b)))
+  })
+
+  var found = List<(List<Size>, List<Size>)>()
+  for edge in edges {
+    together = edges.filter(other => fates[other] == fates[edge])
+    nodes = numbers(graph.node_count).filter(node => {
+      together.any(other => graph.edges[other].a == node or graph.edges[other].b == node)
+    })
+
+    found.push_unique((nodes, together))
+  }
+
+  for component in components(graph, :nothing) {
+    if component.size == 1 { found.push((component, [])) }
+  }
+
+  found.sorted()
+}
+
 fn numbers(count: Size) -> List<Size> { List<Size>.filled_by(count, number => number) }
