@@ -1,0 +1,120 @@
+// These use the package as another program would, with ids of their own.
+
+import random
+import ../bridges { Block, BlockTree, DuplicateEdge, Edge, Link, UnknownEdge, UnknownNode }
+import ../numbered { Graph }
+import ./model
+import ./samples { SmallNode, small_graph, sparse_graph }
+
+// The names are in the opposite order to the numbers, so ranks are never the numbers themselves.
+fn name(node: Size) -> Text { "n{99 - node}" }
+
+fn names(nodes: [Size]) -> List<Text> { nodes.map(name).sorted() }
+
+fn named_edges(graph: Graph) -> List<Edge<Text, Int>> {
+  List.filled_by(graph.edges.size, i => Edge(-i, name(graph.edges[i].a), name(graph.edges[i].b)))
+}
+
+fn edge_ids(edges: [Size]) -> List<Int> { edges.map(edge => -edge).sorted() }
+
+fn in_order(pieces: [List<Text>]) -> List<List<Text>> { pieces.map(ids => ids.sorted()).sorted() }
+
+test "answers by id agree with deleting and searching" (pairs: List<(SmallNode, SmallNode)>) {
+  graph = small_graph(pairs)
+  analysis = bridges.analyze(named_edges(graph), nodes: List.filled_by(9, node => name(node)))
+  expect analysis.bridges() == edge_ids(model.bridges(graph))
+  expect analysis.cut_nodes() == names(model.cut_nodes(graph))
+  expect in_order(analysis.components()) == model.components(graph, :nothing).map(names).sorted()
+
+  blocks = model.blocks(graph).map(((nodes, edges)) => (names(nodes), edge_ids(edges)))
+  expect analysis.blocks().map(block => (block.nodes, block.edges)).sorted() == blocks.sorted()
+
+  for edge, ends in graph.edges {
+    pieces = model.pieces(graph, :edge(edge), ends.a)
+    expect in_order(analysis.pieces_without_edge(-edge)) == pieces.map(names).sorted()
+    expect analysis.is_bridge(-edge) == (pieces.size > 1)
+  }
+
+  for node in 0..graph.node_count {
+    pieces = model.pieces(graph, :node(node), node)
+    expect in_order(analysis.pieces_without_node(name(node))) == pieces.map(names).sorted()
+    expect analysis.is_cut_node(name(node)) == (pieces.size > 1)
+  }
+}
+
+test "reordering the input changes no answer, nor the order within one" (seed: u64, order: u64) {
+  var edges = named_edges(sparse_graph(seed, 24)), nodes = List.filled_by(24, node => name(node))
+  first = bridges.analyze(edges, nodes)
+
+  var rng = random.new(order)
+  rng.shuffle(edit edges)
+  rng.shuffle(edit nodes)
+  for edit edge in edges {
+    if rng.below(2) == 0 { swap(edit edge.a, edit edge.b) }
+  }
+
+  second = bridges.analyze(edges, nodes)
+  expect second.bridges() == first.bridges() and second.cut_nodes() == first.cut_nodes()
+  expect second.blocks() == first.blocks() and second.block_trees() == first.block_trees()
+  expect second.components() == first.components()
+  for node in nodes {
+    expect second.pieces_without_node(node) == first.pieces_without_node(node)
+  }
+
+  for edge in edges {
+    expect second.pieces_without_edge(edge.id) == first.pieces_without_edge(edge.id)
+  }
+}
+
+test "a block tree has the user's ids" {
+  edges: List<Edge<Char, Int>> = [Edge(7, 'c', 'b'), Edge(5, 'a', 'b'), Edge(6, 'b', 'c')]
+  expect bridges.analyze(edges, nodes: ['z', 'a']).block_trees() == [
+    BlockTree {
+      blocks: [Block { nodes: ['a', 'b'], edges: [5] }, Block { nodes: ['b', 'c'], edges: [6, 7] }],
+      cut_nodes: ['b'],
+      links: [Link { cut_node: 0, block: 0 }, Link { cut_node: 0, block: 1 }],
+    },
+    BlockTree { blocks: [Block { nodes: ['z'], edges: [] }], cut_nodes: [], links: [] },
+  ]
+}
+
+test "an empty graph has nothing in it" {
+  analysis = bridges.analyze(List<Edge<Int, Int>>())
+  expect analysis.bridges().is_empty() and analysis.cut_nodes().is_empty()
+  expect analysis.components().is_empty() and analysis.block_trees().is_empty()
+  expect analysis.is_cut_node(0) fails UnknownNode { id: 0 }
+}
+
+test "an edge's id can't be used twice, and the lowest such id is reported" {
+  edges = [Edge(9, 0, 1), Edge(9, 1, 2), Edge(4, 2, 3), Edge(4, 2, 3), Edge(1, 3, 4)]
+  expect bridges.analyze(edges) fails DuplicateEdge { id: 4 }
+  expect "{DuplicateEdge { id: 4 }}" == "more than one edge has the id 4"
+}
+
+test "a question about an id that isn't in the graph fails" {
+  analysis = bridges.analyze([Edge(5, 10, 30)])
+  expect analysis.is_bridge(4) fails UnknownEdge { id: 4 }
+  expect analysis.pieces_without_edge(6) fails UnknownEdge { id: 6 }
+  expect analysis.is_cut_node(20) fails UnknownNode { id: 20 }
+  expect analysis.pieces_without_node(40) fails UnknownNode { id: 40 }
+  expect "{UnknownNode { id: 20 }}" == "the graph has no node 20"
+  expect "{UnknownEdge { id: 4 }}" == "the graph has no edge 4"
+}
+
+fn is_before_in_any_case(a: Text, b: Text) -> Bool { a.lower_ascii() < b.lower_ascii() }
+
+// This has no `<`.
+data Cable { number: Int }
+
+fn is_higher(a: Cable, b: Cable) -> Bool { a.number > b.number }
+
+test "the user's comparison decides which ids are the same, and how they're ordered" {
+  edges: List<Edge<Text, Cable>> = [
+    Edge(Cable { number: 1 }, "Oslo", "Bergen"),
+    Edge(Cable { number: 2 }, "OSLO", "Hamar"),
+  ]
+
+  analysis = bridges.analyze_by(edges, is_before_in_any_case, is_higher)
+  expect analysis.cut_nodes() == ["Oslo"] and analysis.is_cut_node("oslo")
+  expect analysis.bridges() == [Cable { number: 2 }, Cable { number: 1 }]
+}
