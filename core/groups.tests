@@ -4,7 +4,8 @@ test "a group has exactly the items with its key, in ascending order" (keys: Lis
   groups = Groups.of(keys.map(key => Size(key)), 5)
   items = List.filled_by(keys.size, item => Size(item))
   for group in 0..5 {
-    expect groups.group(group) == items.filter(item => keys[item] == group)
+    members = groups.members[groups.starts[group]..groups.starts[group + 1]]
+    expect members == items.filter(item => keys[item] == group)
   }
 }
 
