@@ -21,7 +21,7 @@ pub type Analysis { graph: Graph, forest: Forest, chains: Chains, is_cut: List<B
 pub fn analyze(take graph: Graph) -> Analysis {
   adjacency = Adjacency.of(graph)
   forest = Forest.of(graph, adjacency)
-  chains = Chains.of(forest, adjacency)
+  chains = Chains.of(graph, adjacency, forest)
   is_cut = chains.find_cuts(forest)
   Analysis { graph, forest, chains, is_cut }
 }

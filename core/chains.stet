@@ -5,22 +5,42 @@
 // or the next edge is in an earlier chain. So each edge is climbed at most once.
 
 import ./forest { Forest }
-import ./graph { Adjacency }
+import ./graph { Adjacency, Graph }
 
 // For each position, `starts` has the start of the chain that holds the edge to its parent, or else
 // the position itself. Since higher nodes go first, no back edge from its subtree leads any higher.
 pub data Chains { starts: List<Size> }
 
-pub fn Chains.of(forest: Forest, adjacency: Adjacency) -> Chains {
-  var chains = Chains { starts: List<Size>.filled_by(forest.nodes.size, at => at) }
+pub fn Chains.of(graph: Graph, adjacency: Adjacency, forest: Forest) -> Chains {
+  proved require adjacency.is_of(graph) and forest.is_search_of(graph)
+  claim result.is_of(graph, forest)
+
+  var chains = Chains { starts: List<Size>.filled_by(graph.node_count, at => at) }
   for start, node in forest.nodes {
+    invariant chains.is_built_up_to(graph, forest, start)
+    invariant every edge in 0..graph.edges.size {
+      if forest.upper_end(graph.edges[edge]) < start { chains.has_followed(graph, forest, edge) }
+    }
+
     for slot in adjacency.starts[node]..adjacency.starts[node + 1] {
+      invariant chains.is_built_up_to(graph, forest, start)
+      invariant every edge in 0..graph.edges.size {
+        if forest.upper_end(graph.edges[edge]) < start { chains.has_followed(graph, forest, edge) }
+      }
+
+      invariant every done in adjacency.starts[node]..slot {
+        if forest.positions[adjacency.exits[done].to] > start {
+          chains.has_followed(graph, forest, adjacency.exits[done].edge)
+        }
+      }
+
       exit = adjacency.exits[slot]
       below = forest.positions[exit.to]
 
       // Comparing edges, and not nodes, makes a second edge to a child a back edge.
       if below > start and forest.visits[below].edge != exit.edge {
-        chains.climb(forest, start, below)
+        prove is_back_edge(graph, forest, exit.edge, start, below)
+        chains.climb(graph, forest, start, below)
       }
     }
   }
@@ -28,9 +48,26 @@ pub fn Chains.of(forest: Forest, adjacency: Adjacency) -> Chains {
   chains
 }
 
-fn Chains.climb(edit self, forest: Forest, start: Size, below: Size) {
+// Makes the chain whose back edge leads from `start` down to `below`. `graph` is only for the
+// claims.
+fn Chains.climb(edit self, graph: Graph, forest: Forest, start: Size, below: Size) {
+  proved require forest.is_search_of(graph) and @is_built_up_to(graph, forest, start)
+  proved require any edge in 0..graph.edges.size { is_back_edge(graph, forest, edge, start, below) }
+  claim @is_built_up_to(graph, forest, start) and @starts[below] <= start
+  claim every at, before in old @starts { @starts[at] <= before }
+
   var at: Size = below
   while at != start and not @covers(at) {
+    invariant @is_sound(graph, forest)
+    invariant forest.is_under(below, at) and forest.is_under(at, start)
+    invariant at == below or @starts[below] == start
+    invariant every other, before in old @starts { @starts[other] <= before }
+    invariant every other, its_start in @starts {
+      (its_start == other or its_start <= start)
+        and (@is_continued(forest, other)
+          or (forest.visits[other].parent == at and its_start == start))
+    }
+
     @starts[at] = start
     at = forest.visits[at].parent
   }
@@ -57,4 +94,47 @@ pub fn Chains.find_cuts(self, forest: Forest) -> List<Bool> {
   }
 
   is_cut
+}
+
+// Whether these are the chains of a forest. Each start is the top of a back edge from that subtree,
+// each back edge is in a chain, and no chain stops short of an earlier one.
+pub spec fn Chains.is_of(self, graph: Graph, forest: Forest) -> Bool {
+  @is_sound(graph, forest)
+    and (every edge in 0..graph.edges.size { @has_followed(graph, forest, edge) })
+    and every at in 0..@starts.size { @is_continued(forest, at) }
+}
+
+pub spec fn Chains.is_sound(self, graph: Graph, forest: Forest) -> Bool {
+  @starts.size == graph.node_count and every at, start in @starts {
+    start == at
+      or (start < at and any edge, ends in graph.edges {
+        is_back_edge(graph, forest, edge, start, forest.lower_end(ends))
+          and forest.is_under(forest.lower_end(ends), at)
+      })
+  }
+}
+
+pub spec fn Chains.has_followed(self, graph: Graph, forest: Forest, edge: Int) -> Bool {
+  below = forest.lower_end(graph.edges[edge])
+  forest.visits[below].edge == edge or @starts[below] <= forest.upper_end(graph.edges[edge])
+}
+
+pub spec fn Chains.is_continued(self, forest: Forest, at: Int) -> Bool {
+  parent = forest.visits[at].parent
+  @starts[at] >= parent or @starts[parent] <= @starts[at]
+}
+
+pub spec fn is_back_edge(graph: Graph, forest: Forest, edge: Int, top: Int, below: Int) -> Bool {
+  0 <= edge < graph.edges.size
+    and top < below
+    and forest.upper_end(graph.edges[edge]) == top
+    and forest.lower_end(graph.edges[edge]) == below
+    and forest.visits[below].edge != edge
+}
+
+// What holds while the chains from `start` are being made.
+spec fn Chains.is_built_up_to(self, graph: Graph, forest: Forest, start: Int) -> Bool {
+  @is_sound(graph, forest) and every at, its_start in @starts {
+    (its_start == at or its_start <= start) and @is_continued(forest, at)
+  }
 }

@@ -159,3 +159,8 @@ pub spec fn Forest.is_search_of(self, graph: Graph) -> Bool {
 pub spec fn Forest.is_under(self, at: Int, top: Int) -> Bool {
   0 <= top <= at < @visits.size and at < @visits[top].end
 }
+
+// The position of the end of an edge that's nearer to the root.
+pub spec fn Forest.upper_end(self, ends: Ends) -> Int {
+  min(@positions[ends.a], @positions[ends.b])
+}
