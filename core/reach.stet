@@ -1,0 +1,101 @@
+// What it means to delete a node or an edge and search what remains. The package's claims are
+// written in these terms, which know nothing of forests or chains. None of this is compiled.
+
+import ./graph { Graph }
+
+pub spec type Loss = nothing | node(Int) | edge(Int)
+
+// The nodes that a walk passes through, in order.
+pub spec data Walk { nodes: List<Int> }
+
+// Whether there's still a way from one node to another after a loss.
+pub spec fn connects(graph: Graph, loss: Loss, a: Int, b: Int) -> Bool {
+  opaque
+  any walk: Walk { leads(graph, loss, walk.nodes, a, b) }
+}
+
+pub spec fn leads(graph: Graph, loss: Loss, walk: [Int], a: Int, b: Int) -> Bool {
+  walk.size > 0
+    and walk[0] == a
+    and walk[walk.size - 1] == b
+    and remains(graph, loss, a)
+    and every i in 1..walk.size { is_step(graph, loss, walk[i - 1], walk[i]) }
+}
+
+pub spec fn is_step(graph: Graph, loss: Loss, a: Int, b: Int) -> Bool {
+  remains(graph, loss, a)
+    and remains(graph, loss, b)
+    and any edge in 0..graph.edges.size { loss != :edge(edge) and graph.joins(edge, a, b) }
+}
+
+pub spec fn remains(graph: Graph, loss: Loss, node: Int) -> Bool {
+  0 <= node < graph.node_count and loss != :node(node)
+}
+
+pub proof fn stay(graph: Graph, loss: Loss, a: Int) {
+  require remains(graph, loss, a)
+  claim connects(graph, loss, a, a)
+
+  witness(graph, loss, Walk { nodes: [a] }, a, a)
+}
+
+pub proof fn cross(graph: Graph, loss: Loss, edge: Int, a: Int, b: Int) {
+  require graph.joins(edge, a, b) and loss != :edge(edge) and loss != :node(a) and loss != :node(b)
+  claim connects(graph, loss, a, b)
+
+  witness(graph, loss, Walk { nodes: [a, b] }, a, b)
+}
+
+pub proof fn ends_remain(graph: Graph, loss: Loss, a: Int, b: Int) {
+  require connects(graph, loss, a, b)
+  claim remains(graph, loss, a) and remains(graph, loss, b)
+}
+
+pub proof fn turn_back(graph: Graph, loss: Loss, a: Int, b: Int) {
+  require connects(graph, loss, a, b)
+  claim connects(graph, loss, b, a)
+
+  prove every walk: Walk {
+    if leads(graph, loss, walk.nodes, a, b) { connects(graph, loss, b, a) }
+  } by {
+    witness(graph, loss, Walk { nodes: walk.nodes.reversed() }, b, a)
+  }
+}
+
+pub proof fn go_on(graph: Graph, loss: Loss, a: Int, b: Int, c: Int) {
+  require connects(graph, loss, a, b) and connects(graph, loss, b, c)
+  claim connects(graph, loss, a, c)
+
+  prove every first: Walk {
+    if leads(graph, loss, first.nodes, a, b) { connects(graph, loss, a, c) }
+  } by {
+    prove every second: Walk {
+      if leads(graph, loss, second.nodes, b, c) { connects(graph, loss, a, c) }
+    } by {
+      witness(graph, loss, Walk { nodes: first.nodes + second.nodes[1..] }, a, c)
+    }
+  }
+}
+
+// No walk leaves a set of nodes that no step leaves.
+pub proof fn stay_inside(graph: Graph, loss: Loss, is_inside: fn(Int) -> Bool, a: Int, b: Int) {
+  require every x in 0..graph.node_count {
+    every y in 0..graph.node_count {
+      if is_step(graph, loss, x, y) { is_inside(x) == is_inside(y) }
+    }
+  }
+
+  require connects(graph, loss, a, b)
+  claim is_inside(a) == is_inside(b)
+
+  prove every walk: Walk {
+    if leads(graph, loss, walk.nodes, a, b) { is_inside(a) == is_inside(b) }
+  } by {
+    prove every i in 0..walk.nodes.size { is_inside(walk.nodes[i]) == is_inside(a) }
+  }
+}
+
+proof fn witness(graph: Graph, loss: Loss, walk: Walk, a: Int, b: Int) {
+  require leads(graph, loss, walk.nodes, a, b)
+  claim connects(graph, loss, a, b)
+}
