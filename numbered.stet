@@ -9,6 +9,8 @@ import ./core/chains { Chains }
 import ./core/forest { Forest }
 import ./core/graph as graphs { Adjacency }
 import ./core/pieces
+import ./core/reach
+import ./core/separation
 
 pub type Graph = graphs.Graph
 pub type Ends = graphs.Ends
@@ -16,9 +18,13 @@ pub type Block = blocks.Block<Size, Size>
 pub type BlockTree = blocks.BlockTree<Size, Size>
 pub type Link = blocks.Link
 
-pub type Analysis { graph: Graph, forest: Forest, chains: Chains, is_cut: List<Bool> }
+pub type Analysis { pub readonly graph: Graph, forest: Forest, chains: Chains, is_cut: List<Bool> }
+  claim separation.is_analyzed(@graph, @forest, @chains)
+  claim @chains.are_cuts(@forest, @is_cut, @graph.node_count)
 
 pub fn analyze(take graph: Graph) -> Analysis {
+  claim result.graph == old graph
+
   adjacency = Adjacency.of(graph)
   forest = Forest.of(graph, adjacency)
   chains = Chains.of(graph, adjacency, forest)
@@ -29,6 +35,9 @@ pub fn analyze(take graph: Graph) -> Analysis {
 // Whether deleting an edge would leave no way between its ends. It takes constant time.
 pub fn Analysis.is_bridge(self, edge: Size) -> Bool {
   require edge < @graph.edges.size
+  claim result == reach.is_bridge(@graph, edge) by {
+    separation.bridge_test(@graph, @forest, @chains, edge)
+  }
 
   below = @forest.lower_end(@graph.edges[edge])
   @forest.visits[below].edge == edge and not @chains.covers(below)
@@ -37,12 +46,17 @@ pub fn Analysis.is_bridge(self, edge: Size) -> Bool {
 // Whether deleting a node would part two others that are connected. It takes constant time.
 pub fn Analysis.is_cut_node(self, node: Size) -> Bool {
   require node < @graph.node_count
+  claim result == reach.is_cut_node(@graph, node) by {
+    separation.cut_test(@graph, @forest, @chains, @is_cut, node)
+  }
 
   @is_cut[@forest.positions[node]]
 }
 
 // Returns the bridges in ascending order.
 pub fn Analysis.bridges(self) -> List<Size> {
+  claim result == range_list(0, @graph.edges.size).filter(edge => reach.is_bridge(@graph, edge))
+
   var bridges = List<Size>()
   for edge in 0..@graph.edges.size {
     if @is_bridge(edge) { bridges.push(edge) }
@@ -53,6 +67,8 @@ pub fn Analysis.bridges(self) -> List<Size> {
 
 // Returns the cut nodes in ascending order.
 pub fn Analysis.cut_nodes(self) -> List<Size> {
+  claim result == range_list(0, @graph.node_count).filter(node => reach.is_cut_node(@graph, node))
+
   var cut_nodes = List<Size>()
   for node in 0..@graph.node_count {
     if @is_cut_node(node) { cut_nodes.push(node) }

@@ -83,17 +83,34 @@ pub fn Chains.hangs_from_parent(self, forest: Forest, at: Size) -> Bool {
   @starts[at] >= forest.visits[at].parent
 }
 
-// Says for each position whether its node is a cut node. One is if a subtree hangs from it, and
-// there's some other node in the tree for that subtree to be cut off from.
+// Whether a subtree hangs from its parent, and its tree has some other node for it to be cut off
+// from. The parent is then a cut node.
+pub fn Chains.can_be_cut_off(self, forest: Forest, at: Size) -> Bool {
+  visit = forest.visits[at]
+  has_others = at > visit.root + 1 or visit.end < forest.visits[visit.root].end
+  at != visit.root and has_others and @hangs_from_parent(forest, at)
+}
+
+// Says for each position whether its node is a cut node.
 pub fn Chains.find_cuts(self, forest: Forest) -> List<Bool> {
-  var is_cut = List.filled(forest.nodes.size, false)
+  claim @are_cuts(forest, result, forest.visits.size)
+
+  var is_cut = List.filled(forest.visits.size, false)
   for at, visit in forest.visits {
-    if at == visit.root or not @hangs_from_parent(forest, at) { continue }
-    has_others = at > visit.root + 1 or visit.end < forest.visits[visit.root].end
-    if has_others { is_cut[visit.parent] = true }
+    invariant @are_cuts(forest, is_cut, at)
+
+    if @can_be_cut_off(forest, at) { is_cut[visit.parent] = true }
   }
 
   is_cut
+}
+
+pub spec fn Chains.are_cuts(self, forest: Forest, is_cut: [Bool], done: Int) -> Bool {
+  is_cut.size == forest.visits.size and every parent, is_marked in is_cut {
+    is_marked == any at, visit in forest.visits {
+      at < done and visit.parent == parent and @can_be_cut_off(forest, at)
+    }
+  }
 }
 
 // Whether these are the chains of a forest. Each start is the top of a back edge from that subtree,

@@ -32,6 +32,26 @@ pub spec fn remains(graph: Graph, loss: Loss, node: Int) -> Bool {
   0 <= node < graph.node_count and loss != :node(node)
 }
 
+pub spec fn is_bridge(graph: Graph, edge: Int) -> Bool {
+  0 <= edge < graph.edges.size
+    and not connects(graph, :edge(edge), graph.edges[edge].a, graph.edges[edge].b)
+}
+
+pub spec fn is_cut_node(graph: Graph, node: Int) -> Bool {
+  any a in 0..graph.node_count {
+    any b in 0..graph.node_count { parts(graph, node, a, b) }
+  }
+}
+
+pub spec fn parts(graph: Graph, node: Int, a: Int, b: Int) -> Bool {
+  a != node
+    and b != node
+    and connects(graph, :nothing, a, b)
+    and not connects(graph, :node(node), a, b)
+}
+
+// The rest of this file is the facts about walks that the proofs use.
+
 pub proof fn stay(graph: Graph, loss: Loss, a: Int) {
   require remains(graph, loss, a)
   claim connects(graph, loss, a, a)

@@ -34,6 +34,121 @@ pub spec fn is_analyzed(graph: Graph, forest: Forest, chains: Chains) -> Bool {
   forest.is_search_of(graph) and chains.is_of(graph, forest)
 }
 
+// An edge is a bridge just when it's in a tree and in no chain.
+pub proof fn bridge_test(graph: Graph, forest: Forest, chains: Chains, edge: Int) {
+  require is_analyzed(graph, forest, chains) and 0 <= edge < graph.edges.size
+
+  spec below = forest.lower_end(graph.edges[edge])
+  claim reach.is_bridge(graph, edge)
+    == (forest.visits[below].edge == edge and chains.starts[below] == below)
+
+  ends = graph.edges[edge]
+  if forest.visits[below].edge == edge and chains.starts[below] == below {
+    if connects(graph, :edge(edge), ends.a, ends.b) {
+      no_walk_leaves(graph, forest, chains, :edge(edge), below, ends.a, ends.b)
+    }
+  } else {
+    root = forest.visits[below].root
+    a = forest.positions[ends.a]
+    b = forest.positions[ends.b]
+    prove every top in root + 1..forest.visits[root].end {
+      not is_sealed(forest, chains, :edge(edge), top)
+    }
+
+    same_piece(graph, forest, chains, :edge(edge), root, a, b)
+  }
+}
+
+// A node is a cut node just when it's marked as one.
+pub proof fn cut_test(graph: Graph, forest: Forest, chains: Chains, is_cut: [Bool], node: Int) {
+  require is_analyzed(graph, forest, chains) and chains.are_cuts(forest, is_cut, graph.node_count)
+  require 0 <= node < graph.node_count
+  claim reach.is_cut_node(graph, node) == is_cut[forest.positions[node]]
+
+  lost = forest.positions[node]
+  if is_cut[lost] {
+    prove every at, visit in forest.visits {
+      if visit.parent == lost and chains.can_be_cut_off(forest, at) {
+        reach.is_cut_node(graph, node)
+      }
+    } by {
+      is_cut_off(graph, forest, chains, at)
+    }
+  } else {
+    prove every a in 0..graph.node_count {
+      every b in 0..graph.node_count { not reach.parts(graph, node, a, b) }
+    } by {
+      stay_together(graph, forest, chains, lost, forest.positions[a], forest.positions[b])
+    }
+  }
+}
+
+proof fn is_cut_off(graph: Graph, forest: Forest, chains: Chains, at: Size) {
+  require is_analyzed(graph, forest, chains)
+    and at < graph.node_count
+    and chains.can_be_cut_off(forest, at)
+  claim reach.is_cut_node(graph, forest.nodes[forest.visits[at].parent])
+
+  visit = forest.visits[at]
+  node = forest.nodes[visit.parent]
+  other = if visit.parent != visit.root {
+    visit.root
+  } else if at > visit.root + 1 {
+    visit.root + 1
+  } else {
+    visit.end
+  }
+
+  same_tree(graph, forest, chains, at, other)
+  if connects(graph, :node(node), forest.nodes[at], forest.nodes[other]) {
+    no_walk_leaves(graph, forest, chains, :node(node), at, forest.nodes[at], forest.nodes[other])
+  }
+
+  prove reach.parts(graph, node, forest.nodes[at], forest.nodes[other])
+}
+
+proof fn stay_together(graph: Graph, forest: Forest, chains: Chains, lost: Int, a: Int, b: Int) {
+  require is_analyzed(graph, forest, chains)
+  require 0 <= lost < graph.node_count and 0 <= a < graph.node_count and 0 <= b < graph.node_count
+  require every at, visit in forest.visits {
+    not (visit.parent == lost and chains.can_be_cut_off(forest, at))
+  }
+
+  claim not reach.parts(graph, forest.nodes[lost], forest.nodes[a], forest.nodes[b])
+
+  same_tree(graph, forest, chains, a, b)
+  root = forest.visits[a].root
+  loss = Loss.node(forest.nodes[lost])
+  if a != lost and b != lost and forest.visits[b].root == root {
+    // A lost root has only one child, which takes its place.
+    top = if lost == root { root + 1 } else { root }
+    if lost == root { starts_in_tree(graph, forest, chains, top) }
+    prove forest.visits[top].end == forest.visits[root].end
+    prove every lower in top + 1..forest.visits[top].end {
+      not is_sealed(forest, chains, loss, lower)
+    }
+
+    same_piece(graph, forest, chains, loss, top, a, b)
+  }
+}
+
+// No chain starts above a root.
+pub proof fn starts_in_tree(graph: Graph, forest: Forest, chains: Chains, at: Int) {
+  require is_analyzed(graph, forest, chains) and 0 <= at < graph.node_count
+  claim chains.starts[at] >= forest.visits[at].root
+}
+
+// The trees are the connected components.
+pub proof fn same_tree(graph: Graph, forest: Forest, chains: Chains, a: Int, b: Int) {
+  require is_analyzed(graph, forest, chains)
+    and 0 <= a < graph.node_count
+    and 0 <= b < graph.node_count
+  claim connects(graph, :nothing, forest.nodes[a], forest.nodes[b])
+    == (forest.visits[a].root == forest.visits[b].root)
+
+  same_piece(graph, forest, chains, :nothing, forest.visits[a].root, a, b)
+}
+
 // The main result: after a loss, a node can reach exactly those that belong where it does.
 pub proof fn same_piece(
   graph: Graph,
