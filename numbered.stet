@@ -39,8 +39,7 @@ pub fn Analysis.is_bridge(self, edge: Size) -> Bool {
     separation.bridge_test(@graph, @forest, @chains, edge)
   }
 
-  below = @forest.lower_end(@graph.edges[edge])
-  @forest.visits[below].edge == edge and not @chains.covers(below)
+  @chains.is_bridge(@graph, @forest, edge)
 }
 
 // Whether deleting a node would part two others that are connected. It takes constant time.
@@ -96,16 +95,16 @@ pub fn Analysis.blocks(self) -> List<Block> {
 // one. The time is in proportion to the number of nodes in them.
 pub fn Analysis.pieces_without_edge(self, edge: Size) -> List<List<Size>> {
   require edge < @graph.edges.size
+  claim reach.are_pieces(@graph, :edge(edge), @graph.edges[edge].a, result)
 
-  below = @forest.lower_end(@graph.edges[edge])
-  if @is_bridge(edge) { return pieces.around_bridge(@forest, below) }
-  [copy @forest.subtree(@forest.visits[below].root)]
+  pieces.without_edge(@graph, @forest, @chains, edge)
 }
 
 // Returns what would be left of a node's component without it: several pieces for a cut node, none
 // for a node that's alone, or else one. The time is in proportion to the number of nodes in them.
 pub fn Analysis.pieces_without_node(self, node: Size) -> List<List<Size>> {
   require node < @graph.node_count
+  claim reach.are_pieces(@graph, :node(node), node, result)
 
-  pieces.around_node(@forest, @chains, @forest.positions[node])
+  pieces.without_node(@graph, @forest, @chains, node)
 }

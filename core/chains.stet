@@ -73,9 +73,14 @@ fn Chains.climb(edit self, graph: Graph, forest: Forest, start: Size, below: Siz
   }
 }
 
-// Whether a chain holds the edge from a position to its parent. The edges in no chain are the
-// bridges, apart from self-loops.
-pub fn Chains.covers(self, at: Size) -> Bool { @starts[at] < at }
+// Whether a chain holds the edge from a position to its parent.
+fn Chains.covers(self, at: Size) -> Bool { @starts[at] < at }
+
+// The bridges are the edges that are in a tree and in no chain.
+pub fn Chains.is_bridge(self, graph: Graph, forest: Forest, edge: Size) -> Bool {
+  below = forest.lower_end(graph.edges[edge])
+  forest.visits[below].edge == edge and not @covers(below)
+}
 
 // Whether a subtree's only way out is through its parent. That's so if the edge between them is a
 // bridge, or the last edge of a chain that's a cycle.

@@ -50,6 +50,35 @@ pub spec fn parts(graph: Graph, node: Int, a: Int, b: Int) -> Bool {
     and not connects(graph, :node(node), a, b)
 }
 
+// Whether these are the pieces that a loss leaves of the component that held `member`. Between them
+// they list each node that remains of it just once, and each has exactly what its nodes can reach.
+pub spec fn are_pieces(graph: Graph, loss: Loss, member: Int, pieces: [List<Size>]) -> Bool {
+  (every piece in pieces { is_piece(graph, loss, piece) })
+    and has_no_repeats(pieces)
+    and every node in 0..graph.node_count {
+      (any piece in pieces { piece.has(node) })
+        == (loss != :node(node) and connects(graph, :nothing, member, node))
+    }
+}
+
+pub spec fn is_piece(graph: Graph, loss: Loss, piece: [Size]) -> Bool {
+  piece.size > 0 and every a in piece {
+    a < graph.node_count
+      and every b in 0..graph.node_count { piece.has(b) == connects(graph, loss, a, b) }
+  }
+}
+
+pub spec fn has_no_repeats(pieces: [List<Size>]) -> Bool {
+  every i, piece in pieces {
+    (every k, node in piece {
+      every earlier in 0..k { piece[earlier] != node }
+    })
+      and every j in 0..i {
+        every node in piece { not pieces[j].has(node) }
+      }
+  }
+}
+
 // The rest of this file is the facts about walks that the proofs use.
 
 pub proof fn stay(graph: Graph, loss: Loss, a: Int) {
