@@ -24,6 +24,8 @@ pub type Analysis { pub readonly graph: Graph, forest: Forest, chains: Chains, i
 
 pub fn analyze(take graph: Graph) -> Analysis {
   claim result.graph == old graph
+  claim never panics
+  claim terminates
 
   adjacency = Adjacency.of(graph)
   forest = Forest.of(graph, adjacency)
@@ -39,6 +41,9 @@ pub fn Analysis.is_bridge(self, edge: Size) -> Bool {
     separation.bridge_test(@graph, @forest, @chains, edge)
   }
 
+  claim never panics
+  claim terminates
+
   @chains.is_bridge(@graph, @forest, edge)
 }
 
@@ -49,12 +54,17 @@ pub fn Analysis.is_cut_node(self, node: Size) -> Bool {
     separation.cut_test(@graph, @forest, @chains, @is_cut, node)
   }
 
+  claim never panics
+  claim terminates
+
   @is_cut[@forest.positions[node]]
 }
 
 // Returns the bridges in ascending order.
 pub fn Analysis.bridges(self) -> List<Size> {
   claim result == range_list(0, @graph.edges.size).filter(edge => reach.is_bridge(@graph, edge))
+  claim never panics
+  claim terminates
 
   var bridges = List<Size>()
   for edge in 0..@graph.edges.size {
@@ -67,6 +77,8 @@ pub fn Analysis.bridges(self) -> List<Size> {
 // Returns the cut nodes in ascending order.
 pub fn Analysis.cut_nodes(self) -> List<Size> {
   claim result == range_list(0, @graph.node_count).filter(node => reach.is_cut_node(@graph, node))
+  claim never panics
+  claim terminates
 
   var cut_nodes = List<Size>()
   for node in 0..@graph.node_count {
@@ -96,6 +108,8 @@ pub fn Analysis.blocks(self) -> List<Block> {
 pub fn Analysis.pieces_without_edge(self, edge: Size) -> List<List<Size>> {
   require edge < @graph.edges.size
   claim reach.are_pieces(@graph, :edge(edge), @graph.edges[edge].a, result)
+  claim never panics
+  claim terminates
 
   pieces.without_edge(@graph, @forest, @chains, edge)
 }
@@ -105,6 +119,8 @@ pub fn Analysis.pieces_without_edge(self, edge: Size) -> List<List<Size>> {
 pub fn Analysis.pieces_without_node(self, node: Size) -> List<List<Size>> {
   require node < @graph.node_count
   claim reach.are_pieces(@graph, :node(node), node, result)
+  claim never panics
+  claim terminates
 
   pieces.without_node(@graph, @forest, @chains, node)
 }

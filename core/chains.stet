@@ -98,6 +98,11 @@ pub fn Chains.can_be_cut_off(self, forest: Forest, at: Size) -> Bool {
 
 // Says for each position whether its node is a cut node.
 pub fn Chains.find_cuts(self, forest: Forest) -> List<Bool> {
+  proved require @starts.size == forest.visits.size
+  proved require every visit in forest.visits {
+    visit.root < forest.visits.size and visit.parent < forest.visits.size
+  }
+
   claim @are_cuts(forest, result, forest.visits.size)
 
   var is_cut = List.filled(forest.visits.size, false)

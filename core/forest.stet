@@ -68,6 +68,11 @@ fn Forest.grow_tree(
 
   var at: Size = root
   loop {
+    decreases (
+      graph.node_count - @nodes.size,
+      at,
+      max(adjacency.starts[@nodes[at] + 1] - next_exits[at], 0),
+    )
     invariant @is_numbering(graph)
     invariant @is_linked(graph)
     invariant @is_nested()

@@ -29,11 +29,13 @@ pub fn Groups.of(keys: [Size], group_count: Size) -> Groups {
   var starts: List<Size> = [0]
   for group, size in sizes {
     invariant starts.size == group + 1
+    invariant every g in 0..=group { starts[g] == keys.count(key => key < g) }
     invariant every g in 0..group { starts[g + 1] == starts[g] + sizes[g] }
     invariant every g in 0..=group {
       every h in 0..g { starts[h + 1] <= starts[g] }
     }
 
+    proof count_through(keys, group)
     starts.push(starts[group] + size)
   }
 
@@ -65,4 +67,8 @@ spec fn is_member(keys: [Size], members: [Size], slot: Int, group: Int) -> Bool 
 
 spec fn is_between(members: [Size], low: Int, high: Int, item: Int) -> Bool {
   any slot in low..high { 0 <= slot < members.size and members[slot] == item }
+}
+
+proof fn count_through(keys: [Size], group: Size) {
+  claim keys.count(key => key < group + 1) == keys.count(key => key < group) + keys.count_of(group)
 }
