@@ -36,7 +36,7 @@ demo/main.stet is a longer example, which reports who loses water when a pipe bu
 
 The graph's nodes are the ends of its edges and any others in `nodes`, where repeats do no harm. Both calls fail with `DuplicateEdge` if two edges have the same id. They sort the ids to number them, and the rest takes linear time. Reordering the input changes no answer, nor the order within one.
 
-If your nodes and edges are already numbered from 0, `import graphs/bridges/numbered { Ends, Graph }` and skip the sort. `numbered.analyze(Graph { node_count: 2, edges: [Ends { a: 0, b: 1 }] })` answers the same questions by number, and a number that's out of range is a panic.
+If your nodes and edges are already numbered from 0, `import graphs/bridges/numbered { Ends }` and skip the sort. `numbered.analyze(2, [Ends { a: 0, b: 1 }])` takes the number of nodes and the edges, and answers the same questions by number. An edge's number is its index, and a number that's out of range is a panic.
 
 ## Asking about it
 

@@ -81,7 +81,7 @@ pub fn analyze_by<NodeId: Copy + Owned, EdgeId: Copy + Owned>(
     ends[number] = numbered.Ends { a: end_numbers[2 * index], b: end_numbers[2 * index + 1] }
   }
 
-  by_number = numbered.analyze(numbered.Graph { node_count: node_numbering.ids.size, edges: ends })
+  by_number = numbered.analyze(node_numbering.ids.size, ends)
   Analysis { nodes: node_numbering, edges: edge_numbering, by_number }
 }
 

@@ -7,26 +7,28 @@ pub module
 import ./core/blocks
 import ./core/chains { Chains }
 import ./core/forest { Forest }
-import ./core/graph as graphs { Adjacency }
+import ./core/graph as graphs { Adjacency, Graph }
 import ./core/pieces
 import ./core/reach
 import ./core/separation
 
-pub type Graph = graphs.Graph
 pub type Ends = graphs.Ends
 pub type Block = blocks.Block<Size, Size>
 pub type BlockTree = blocks.BlockTree<Size, Size>
 pub type Link = blocks.Link
 
-pub type Analysis { pub readonly graph: Graph, forest: Forest, chains: Chains, is_cut: List<Bool> }
+pub type Analysis { graph: Graph, forest: Forest, chains: Chains, is_cut: List<Bool> }
   claim separation.is_analyzed(@graph, @forest, @chains)
   claim @chains.are_cuts(@forest, @is_cut, @graph.node_count)
 
-pub fn analyze(take graph: Graph) -> Analysis {
-  claim result.graph == old graph
+// The nodes are those below `node_count`, and an edge's number is its index in `edges`.
+pub fn analyze(node_count: Size, take edges: List<Ends>) -> Analysis {
+  require every ends in edges { ends.a < node_count and ends.b < node_count }
+  claim result.graph.node_count == node_count and result.graph.edges == old edges
   claim never panics
   claim terminates
 
+  graph = Graph { node_count, edges }
   adjacency = Adjacency.of(graph)
   forest = Forest.of(graph, adjacency)
   chains = Chains.of(graph, adjacency, forest)

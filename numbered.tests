@@ -1,12 +1,14 @@
+import sim
+import tasks
 import ./tests/model
-import ./tests/samples { SmallNode, each_graph, graph_of, small_graph, sparse_graph }
+import ./tests/samples { SmallNode, each_graph, edges_of, small_graph, sparse_graph }
 
 fn in_order(groups: [List<Size>]) -> List<List<Size>> {
   groups.map(nodes => nodes.sorted()).sorted()
 }
 
 fn expect_model_answers(graph: Graph) {
-  analysis = analyze(graph)
+  analysis = analyze(graph.node_count, graph.edges)
   components = model.components(graph, :nothing)
   cut_nodes = model.cut_nodes(graph)
   expect analysis.bridges() == model.bridges(graph)
@@ -63,17 +65,17 @@ test "sparse graphs agree with deleting and searching" (seed: u64) {
 }
 
 test "two triangles that share a node have a cut node and no bridge" {
-  analysis = analyze(graph_of(5, [(0, 1), (1, 2), (2, 0), (2, 3), (3, 4), (4, 2)]))
+  analysis = analyze(5, edges_of([(0, 1), (1, 2), (2, 0), (2, 3), (3, 4), (4, 2)]))
   expect analysis.bridges().is_empty() and analysis.cut_nodes() == [2]
 }
 
 test "a doubled edge isn't a bridge, and a self-loop makes no cut node" {
-  analysis = analyze(graph_of(3, [(0, 1), (1, 0), (1, 2), (2, 2), (0, 0)]))
+  analysis = analyze(3, edges_of([(0, 1), (1, 0), (1, 2), (2, 2), (0, 0)]))
   expect analysis.bridges() == [2] and analysis.cut_nodes() == [1]
 }
 
 test "the pieces leave out other components, and a lone node leaves none" {
-  analysis = analyze(graph_of(7, [(0, 1), (1, 2), (1, 3), (4, 5), (6, 6)]))
+  analysis = analyze(7, edges_of([(0, 1), (1, 2), (1, 3), (4, 5), (6, 6)]))
   expect analysis.pieces_without_node(1) == [[0], [2], [3]]
   expect analysis.pieces_without_edge(3) == [[4], [5]]
   expect analysis.pieces_without_edge(4) == [[6]]
@@ -81,10 +83,17 @@ test "the pieces leave out other components, and a lone node leaves none" {
 }
 
 test "a lone node is a block, and a self-loop is in none" {
-  analysis = analyze(graph_of(4, [(0, 0), (1, 2), (2, 2)]))
+  analysis = analyze(4, edges_of([(0, 0), (1, 2), (2, 2)]))
   expect analysis.blocks() == [
     Block { nodes: [0], edges: [] },
     Block { nodes: [1, 2], edges: [1] },
     Block { nodes: [3], edges: [] },
   ]
+}
+
+test "an edge can't name a node that isn't there" {
+  sim.allow_panics(1)
+  expect tasks.isolated(() => analyze(2, edges_of([(0, 2)])).bridges()) fails tasks.StopReport {
+    ..,
+  }
 }

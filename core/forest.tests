@@ -1,9 +1,10 @@
-import ../tests/samples { SmallNode, graph_of, small_graph }
+import ../tests/samples { SmallNode, edges_of, small_graph }
 
 fn search(graph: Graph) -> Forest { Forest.of(graph, Adjacency.of(graph)) }
 
 test "each component is a tree, and each subtree is a run of positions" {
-  forest = search(graph_of(6, [(0, 4), (4, 2), (2, 0), (4, 5), (1, 1)]))
+  forest =
+    search(Graph { node_count: 6, edges: edges_of([(0, 4), (4, 2), (2, 0), (4, 5), (1, 1)]) })
   expect forest.nodes == [0, 4, 2, 5, 1, 3]
   expect forest.roots() == [0, 4, 5]
   expect forest.subtree(1) == [4, 2, 5]

@@ -1,8 +1,8 @@
-// These use the package as another program would, with ids of their own.
+// These give the package ids of their own, as another program would.
 
 import random
 import ../bridges { Block, BlockTree, DuplicateEdge, Edge, Link, UnknownEdge, UnknownNode }
-import ../numbered { Graph }
+import ../core/graph { Graph }
 import ./model
 import ./samples { SmallNode, small_graph, sparse_graph }
 
