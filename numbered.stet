@@ -92,7 +92,11 @@ pub fn Analysis.cut_nodes(self) -> List<Size> {
 
 // Returns the nodes of each connected component. The components are in order of their lowest nodes.
 pub fn Analysis.components(self) -> List<List<Size>> {
-  @forest.roots().map(root => copy @forest.subtree(root))
+  claim reach.are_components(@graph, result)
+  claim never panics
+  claim terminates
+
+  pieces.components(@graph, @forest, @chains)
 }
 
 // Builds the tree of blocks and cut nodes for each component, in the same order as `components`.

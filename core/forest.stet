@@ -117,16 +117,6 @@ pub fn Forest.subtree(self, top: Size) -> [Size] { @nodes[top..@visits[top].end]
 // Returns the position of the end of an edge that's farther from the root.
 pub fn Forest.lower_end(self, ends: Ends) -> Size { max(@positions[ends.a], @positions[ends.b]) }
 
-// Returns the position of each tree's root.
-pub fn Forest.roots(self) -> List<Size> {
-  var roots = List<Size>()
-  for at, visit in @visits {
-    if visit.root == at { roots.push(at) }
-  }
-
-  roots
-}
-
 // Whether this is a depth-first forest of a graph, which is all that later steps rely on.
 pub spec fn Forest.is_search_of(self, graph: Graph) -> Bool {
   @nodes.size == graph.node_count

@@ -9,6 +9,30 @@ import ./graph { Graph }
 import ./reach { Loss, are_pieces, connects, is_piece }
 import ./separation { belongs, is_analyzed, is_sealed }
 
+// Returns the pieces that there are with no loss, which are the trees. `graph` and `chains` are
+// only for the claim.
+pub fn components(graph: Graph, forest: Forest, chains: Chains) -> List<List<Size>> {
+  proved require is_analyzed(graph, forest, chains)
+  claim reach.are_components(graph, result)
+
+  var pieces = List<List<Size>>()
+  for at, visit in forest.visits {
+    invariant are_listed(forest, chains, :nothing, pieces)
+    invariant every piece in pieces { top_of(forest, piece) < at }
+    invariant every node, position in forest.positions {
+      forest.visits[position].root >= at or any piece in pieces { piece.has(node) }
+    }
+
+    if at == visit.root {
+      proof whole_subtree(graph, forest, chains, :nothing, at)
+      pieces.push(copy forest.subtree(at))
+    }
+  }
+
+  proof are_distinct_pieces(graph, forest, chains, :nothing, pieces)
+  pieces
+}
+
 // Returns the two sides of a bridge, with the root's side first, or else the edge's whole
 // component.
 pub fn without_edge(graph: Graph, forest: Forest, chains: Chains, edge: Size) -> List<List<Size>> {

@@ -61,6 +61,14 @@ pub spec fn are_pieces(graph: Graph, loss: Loss, member: Int, pieces: [List<Size
     }
 }
 
+pub spec fn are_components(graph: Graph, components: [List<Size>]) -> Bool {
+  (every component in components { is_piece(graph, :nothing, component) })
+    and has_no_repeats(components)
+    and every node in 0..graph.node_count {
+      any component in components { component.has(node) }
+    }
+}
+
 pub spec fn is_piece(graph: Graph, loss: Loss, piece: [Size]) -> Bool {
   piece.size > 0 and every a in piece {
     a < graph.node_count

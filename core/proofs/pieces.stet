@@ -101,17 +101,28 @@ proof fn all_listed(
 
   claim are_pieces(graph, loss, forest.nodes[member], pieces)
 
-  prove every piece in pieces { is_piece(graph, loss, piece) } by {
-    one_listed(graph, forest, chains, loss, piece, top_of(forest, piece))
-  }
-
+  are_distinct_pieces(graph, forest, chains, loss, pieces)
   prove every node, at in forest.positions {
     connects(graph, :nothing, forest.nodes[member], node) == forest.is_under(at, root)
   } by {
     separation.same_tree(graph, forest, chains, member, at)
   }
+}
 
-  prove reach.has_no_repeats(pieces)
+proof fn are_distinct_pieces(
+  graph: Graph,
+  forest: Forest,
+  chains: Chains,
+  loss: Loss,
+  pieces: [List<Size>],
+) {
+  require is_analyzed(graph, forest, chains) and are_listed(forest, chains, loss, pieces)
+  claim every piece in pieces { is_piece(graph, loss, piece) }
+  claim reach.has_no_repeats(pieces)
+
+  prove every piece in pieces { is_piece(graph, loss, piece) } by {
+    one_listed(graph, forest, chains, loss, piece, top_of(forest, piece))
+  }
 }
 
 proof fn one_listed(
