@@ -1,7 +1,7 @@
 // What it means to delete a node or an edge and search what remains. The package's claims are
 // written in these terms, which know nothing of forests or chains. None of this is compiled.
 
-import ./graph { Graph }
+import ./graph { Ends, Graph }
 
 pub spec type Loss = nothing | node(Int) | edge(Int)
 
@@ -85,6 +85,28 @@ pub spec fn has_no_repeats(pieces: [List<Size>]) -> Bool {
         every node in piece { not pieces[j].has(node) }
       }
   }
+}
+
+// Whether what's left of two edges stays connected whichever node is lost. Self-loops don't count.
+pub spec fn share_a_block(graph: Graph, edge: Int, other: Int) -> Bool {
+  is_between_two(graph, edge)
+    and is_between_two(graph, other)
+    and every node in 0..graph.node_count {
+      connects(
+        graph,
+        :node(node),
+        end_besides(graph.edges[edge], node),
+        end_besides(graph.edges[other], node),
+      )
+    }
+}
+
+pub spec fn is_between_two(graph: Graph, edge: Int) -> Bool {
+  0 <= edge < graph.edges.size and graph.edges[edge].a != graph.edges[edge].b
+}
+
+pub spec fn end_besides(ends: Ends, node: Int) -> Int {
+  if ends.a == node { ends.b } else { ends.a }
 }
 
 // The rest of this file is the facts about walks that the proofs use.

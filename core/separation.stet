@@ -209,7 +209,7 @@ pub spec fn is_in(forest: Forest, node: Int, top: Int) -> Bool {
   0 <= node < forest.positions.size and forest.is_under(forest.positions[node], top)
 }
 
-proof fn no_edge_leaves(
+pub proof fn no_edge_leaves(
   graph: Graph,
   forest: Forest,
   chains: Chains,
