@@ -19,7 +19,7 @@ pub type Link = blocks.Link
 
 pub type Analysis { graph: Graph, forest: Forest, chains: Chains, is_cut: List<Bool> }
   claim separation.is_analyzed(@graph, @forest, @chains)
-  claim @chains.are_cuts(@forest, @is_cut, @graph.node_count)
+  claim @chains.are_cuts(@forest, @is_cut)
 
 // The nodes are those below `node_count`, and an edge's number is its index in `edges`.
 pub fn analyze(node_count: Size, take edges: List<Ends>) -> Analysis {

@@ -39,29 +39,19 @@ pub fn trees(graph: Graph, forest: Forest, chains: Chains) -> List<BlockTree<Siz
   var builder = Builder { trees: [], homes: [] }
   for at in 0..graph.node_count {
     invariant builder.homes.size == at and builder.has_homes(forest, chains)
-    invariant builder.has_edges_before(graph, forest, 0)
 
-    proof head_is_above(graph, forest, chains, at)
     prove every earlier in 0..at {
       head(forest, chains, earlier) <= earlier + 1
         and forest.is_under(head(forest, chains, earlier), forest.visits[earlier].root)
-    } by {
-      head_is_above(graph, forest, chains, earlier)
     }
 
     builder.add_home(forest, chains, at)
   }
 
-  for node in 0..graph.node_count {
-    invariant builder.homes.size == graph.node_count and builder.has_homes(forest, chains)
-    invariant builder.has_edges_before(graph, forest, 0)
-
-    builder.add_node(forest, node)
-  }
+  for node in 0..graph.node_count { builder.add_node(forest, node) }
 
   // A back edge is on a cycle with the tree's edge above its lower end, so they share a block.
   for edge, ends in graph.edges {
-    invariant builder.homes.size == graph.node_count and builder.has_homes(forest, chains)
     invariant builder.has_edges_before(graph, forest, edge)
 
     if ends.a == ends.b { continue }
@@ -123,8 +113,6 @@ fn Builder.add_node(edit self, forest: Forest, node: Size) {
   cut_node = tree.cut_nodes.size
   var child: Size = at + 1
   while child < forest.visits[at].end {
-    invariant has_same_edges(tree, (old @trees)[home.tree])
-
     block = @homes[child].block
     if block != home.block {
       if tree.cut_nodes.size == cut_node {

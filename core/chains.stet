@@ -18,12 +18,8 @@ pub fn Chains.of(graph: Graph, adjacency: Adjacency, forest: Forest) -> Chains {
   var chains = Chains { starts: List<Size>.filled_by(graph.node_count, at => at) }
   for start, node in forest.nodes {
     invariant chains.is_built_up_to(graph, forest, start)
-    invariant every edge in 0..graph.edges.size {
-      if forest.upper_end(graph.edges[edge]) < start { chains.has_followed(graph, forest, edge) }
-    }
 
     for slot in adjacency.starts[node]..adjacency.starts[node + 1] {
-      invariant chains.is_built_up_to(graph, forest, start)
       invariant every edge in 0..graph.edges.size {
         if forest.upper_end(graph.edges[edge]) < start { chains.has_followed(graph, forest, edge) }
       }
@@ -39,7 +35,6 @@ pub fn Chains.of(graph: Graph, adjacency: Adjacency, forest: Forest) -> Chains {
 
       // Comparing edges, and not nodes, makes a second edge to a child a back edge.
       if below > start and forest.visits[below].edge != exit.edge {
-        prove is_back_edge(graph, forest, exit.edge, start, below)
         chains.climb(graph, forest, start, below)
       }
     }
@@ -61,7 +56,6 @@ fn Chains.climb(edit self, graph: Graph, forest: Forest, start: Size, below: Siz
     invariant @is_sound(graph, forest)
     invariant forest.is_under(below, at) and forest.is_under(at, start)
     invariant at == below or @starts[below] == start
-    invariant every other, before in old @starts { @starts[other] <= before }
     invariant every other, its_start in @starts {
       (its_start == other or its_start <= start)
         and (@is_continued(forest, other)
@@ -103,23 +97,20 @@ pub fn Chains.find_cuts(self, forest: Forest) -> List<Bool> {
     visit.root < forest.visits.size and visit.parent < forest.visits.size
   }
 
-  claim @are_cuts(forest, result, forest.visits.size)
+  claim @are_cuts(forest, result)
 
   var is_cut = List.filled(forest.visits.size, false)
   for at, visit in forest.visits {
-    invariant @are_cuts(forest, is_cut, at)
-
     if @can_be_cut_off(forest, at) { is_cut[visit.parent] = true }
   }
 
   is_cut
 }
 
-pub spec fn Chains.are_cuts(self, forest: Forest, is_cut: [Bool], done: Int) -> Bool {
+pub spec fn Chains.are_cuts(self, forest: Forest, is_cut: [Bool]) -> Bool {
   is_cut.size == forest.visits.size and every parent, is_marked in is_cut {
-    is_marked == any at, visit in forest.visits {
-      at < done and visit.parent == parent and @can_be_cut_off(forest, at)
-    }
+    is_marked
+      == any at, visit in forest.visits { visit.parent == parent and @can_be_cut_off(forest, at) }
   }
 }
 

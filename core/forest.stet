@@ -31,14 +31,10 @@ pub fn Forest.of(graph: Graph, adjacency: Adjacency) -> Forest {
   var forest = Forest { nodes: [], visits: [], positions }
   var next_exits = List<Size>()
   for node in 0..graph.node_count {
-    invariant forest.is_under_way(graph, adjacency, next_exits)
-    invariant every visit in forest.visits { visit.end != 0 }
     invariant every earlier in 0..node { forest.positions[earlier] < graph.node_count }
 
     if not forest.has_visited(node) { forest.grow_tree(graph, adjacency, node, edit next_exits) }
   }
-
-  proof finished(forest, graph, adjacency, next_exits)
 
   forest
 }
@@ -80,10 +76,6 @@ fn Forest.grow_tree(
     invariant root <= at < @visits.size and @visits[at].end == 0 and @visits[at].root == root
     invariant every top, visit in @visits {
       if visit.end == 0 { root <= top <= at }
-    }
-
-    invariant every node, position in old @positions {
-      if node == start or position < graph.node_count { @positions[node] < graph.node_count }
     }
 
     if next_exits[at] < adjacency.starts[@nodes[at] + 1] {

@@ -23,10 +23,7 @@ pub fn components(graph: Graph, forest: Forest, chains: Chains) -> List<List<Siz
       forest.visits[position].root >= at or any piece in pieces { piece.has(node) }
     }
 
-    if at == visit.root {
-      proof whole_subtree(graph, forest, chains, :nothing, at)
-      pieces.push(copy forest.subtree(at))
-    }
+    if at == visit.root { pieces.push(copy forest.subtree(at)) }
   }
 
   proof are_distinct_pieces(graph, forest, chains, :nothing, pieces)
@@ -44,11 +41,6 @@ pub fn without_edge(graph: Graph, forest: Forest, chains: Chains, edge: Size) ->
   spec member = forest.positions[graph.edges[edge].a]
   if not chains.is_bridge(graph, forest, edge) {
     pieces: List<List<Size>> = [copy forest.subtree(visit.root)]
-    prove every top in visit.root + 1..forest.visits[visit.root].end {
-      not is_sealed(forest, chains, :edge(edge), top)
-    }
-
-    proof whole_subtree(graph, forest, chains, :edge(edge), visit.root)
     proof all_listed(graph, forest, chains, :edge(edge), member, pieces)
     return pieces
   }
@@ -60,10 +52,6 @@ pub fn without_edge(graph: Graph, forest: Forest, chains: Chains, edge: Size) ->
     is_sealed(forest, chains, :edge(edge), top) == (top == below)
   }
 
-  proof run(graph, forest, visit.root, below)
-  proof run(graph, forest, visit.end, forest.visits[visit.root].end)
-  proof whole_subtree(graph, forest, chains, :edge(edge), below)
-  prove lists(forest, chains, :edge(edge), pieces[0], visit.root, forest.nodes.size)
   proof all_listed(graph, forest, chains, :edge(edge), member, pieces)
   pieces
 }
@@ -93,7 +81,6 @@ pub fn without_node(graph: Graph, forest: Forest, chains: Chains, node: Size) ->
     }
 
     proof child_subtree(graph, forest, chains, lost, child)
-    proof run(graph, forest, child, forest.visits[child].end)
     if chains.hangs_from_parent(forest, child) {
       proof whole_subtree(graph, forest, chains, loss, child)
       pieces.push(copy forest.subtree(child))

@@ -51,9 +51,6 @@ pub proof fn bridge_test(graph: Graph, forest: Forest, chains: Chains, edge: Int
     root = forest.visits[below].root
     a = forest.positions[ends.a]
     b = forest.positions[ends.b]
-    prove every top in root + 1..forest.visits[root].end {
-      not is_sealed(forest, chains, :edge(edge), top)
-    }
 
     same_piece(graph, forest, chains, :edge(edge), root, a, b)
   }
@@ -61,7 +58,7 @@ pub proof fn bridge_test(graph: Graph, forest: Forest, chains: Chains, edge: Int
 
 // A node is a cut node just when it's marked as one.
 pub proof fn cut_test(graph: Graph, forest: Forest, chains: Chains, is_cut: [Bool], node: Int) {
-  require is_analyzed(graph, forest, chains) and chains.are_cuts(forest, is_cut, graph.node_count)
+  require is_analyzed(graph, forest, chains) and chains.are_cuts(forest, is_cut)
   require 0 <= node < graph.node_count
   claim reach.is_cut_node(graph, node) == is_cut[forest.positions[node]]
 
@@ -103,8 +100,6 @@ proof fn is_cut_off(graph: Graph, forest: Forest, chains: Chains, at: Size) {
   if connects(graph, :node(node), forest.nodes[at], forest.nodes[other]) {
     no_walk_leaves(graph, forest, chains, :node(node), at, forest.nodes[at], forest.nodes[other])
   }
-
-  prove reach.parts(graph, node, forest.nodes[at], forest.nodes[other])
 }
 
 proof fn stay_together(graph: Graph, forest: Forest, chains: Chains, lost: Int, a: Int, b: Int) {
@@ -123,7 +118,6 @@ proof fn stay_together(graph: Graph, forest: Forest, chains: Chains, lost: Int, 
     // A lost root has only one child, which takes its place.
     top = if lost == root { root + 1 } else { root }
     if lost == root { starts_in_tree(graph, forest, chains, top) }
-    prove forest.visits[top].end == forest.visits[root].end
     prove every lower in top + 1..forest.visits[top].end {
       not is_sealed(forest, chains, loss, lower)
     }
@@ -170,7 +164,6 @@ pub proof fn same_piece(
     reach.turn_back(graph, loss, forest.nodes[b], forest.nodes[top])
     reach.go_on(graph, loss, forest.nodes[a], forest.nodes[top], forest.nodes[b])
   } else if connects(graph, loss, forest.nodes[a], forest.nodes[b]) {
-    reach.ends_remain(graph, loss, forest.nodes[a], forest.nodes[b])
     prove every other in 0..graph.node_count {
       if is_sealed(forest, chains, loss, other) {
         forest.is_under(a, other) == forest.is_under(b, other)
@@ -224,13 +217,8 @@ pub proof fn no_edge_leaves(
 
   upper = forest.upper_end(graph.edges[edge])
   lower = forest.lower_end(graph.edges[edge])
-  prove forest.is_under(lower, upper)
   if upper < top and forest.is_under(lower, top) {
-    prove forest.is_under(top, upper) and forest.visits[top].parent >= upper
-    if forest.visits[lower].edge != edge {
-      prove chains.has_followed(graph, forest, edge)
-      chain_passes(graph, forest, chains, lower, top)
-    }
+    if forest.visits[lower].edge != edge { chain_passes(graph, forest, chains, lower, top) }
   }
 }
 
@@ -244,7 +232,6 @@ proof fn chain_passes(graph: Graph, forest: Forest, chains: Chains, at: Int, top
   decreases at
 
   if at > top {
-    prove chains.is_continued(forest, at)
     chain_passes(graph, forest, chains, forest.visits[at].parent, top)
   }
 }
@@ -260,40 +247,18 @@ proof fn reaches_top(graph: Graph, forest: Forest, chains: Chains, loss: Loss, a
   if at == top {
     reach.stay(graph, loss, node)
   } else if forest.visits[at].edge is some(edge) {
-    prove not is_sealed(forest, chains, loss, at)
     if loss != :edge(edge) and loss != :node(forest.nodes[parent]) {
       reach.cross(graph, loss, edge, node, forest.nodes[parent])
-      ancestor_belongs(graph, forest, chains, loss, at, parent, top)
       reaches_top(graph, forest, chains, loss, parent, top)
       reach.go_on(graph, loss, node, forest.nodes[parent], forest.nodes[top])
     } else {
       start = chains.starts[at]
       goes_around(graph, forest, chains, loss, at)
+
+      // The chain can't lead out of a sealed subtree, so its start belongs to `top` too.
       no_walk_leaves(graph, forest, chains, loss, top, node, forest.nodes[start])
-      reach.ends_remain(graph, loss, node, forest.nodes[start])
-      ancestor_belongs(graph, forest, chains, loss, at, start, top)
       reaches_top(graph, forest, chains, loss, start, top)
-      reach.go_on(graph, loss, node, forest.nodes[start], forest.nodes[top])
     }
-  }
-}
-
-proof fn ancestor_belongs(
-  graph: Graph,
-  forest: Forest,
-  chains: Chains,
-  loss: Loss,
-  at: Int,
-  above: Int,
-  top: Int,
-) {
-  require forest.is_search_of(graph) and chains.starts.size == graph.node_count
-  require belongs(forest, chains, loss, at, top)
-  require forest.is_under(at, above) and above >= top and loss != :node(forest.nodes[above])
-  claim belongs(forest, chains, loss, above, top)
-
-  prove every lower in top + 1..=above {
-    if forest.is_under(above, lower) { forest.is_under(at, lower) }
   }
 }
 

@@ -87,7 +87,6 @@ proof fn head_is_above(graph: Graph, forest: Forest, chains: Chains, at: Int) {
 
   decreases at
 
-  separation.starts_in_tree(graph, forest, chains, at)
   parent = forest.visits[at].parent
   if chains.starts[at] < parent and parent < at { head_is_above(graph, forest, chains, parent) }
 }
@@ -113,14 +112,12 @@ proof fn goes_with_head(graph: Graph, forest: Forest, chains: Chains, edge: Int,
 
   ends = graph.edges[edge]
   lower = forest.lower_end(ends)
-  prove forest.is_under(lower, forest.upper_end(ends)) and lower != forest.visits[lower].root
   head_is_above(graph, forest, chains, lower)
   prove every sealed in 0..graph.node_count {
     if is_sealed(forest, chains, :node(node), sealed) {
       forest.is_under(forest.positions[end], sealed) == forest.is_under(top, sealed)
     }
   } by {
-    prove forest.is_under(lower, sealed) == forest.is_under(top, sealed)
     if ends.a != node and ends.b != node {
       separation.no_edge_leaves(graph, forest, chains, :node(node), sealed, edge)
     }
@@ -202,12 +199,7 @@ proof fn sealed_child(graph: Graph, forest: Forest, chains: Chains, at: Int, roo
   decreases at
 
   parent = forest.visits[at].parent
-  if parent == root {
-    separation.starts_in_tree(graph, forest, chains, at)
-    prove forest.is_under(at, at) and is_sealed(forest, chains, :node(forest.nodes[root]), at)
-  } else {
-    sealed_child(graph, forest, chains, parent, root)
-  }
+  if parent != root { sealed_child(graph, forest, chains, parent, root) }
 }
 
 // Losing the parent of the later head parts the two edges.

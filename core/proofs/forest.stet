@@ -63,16 +63,3 @@ spec fn Forest.has_tried(self, adjacency: Adjacency, next_exits: [Size]) -> Bool
       }
   }
 }
-
-proof fn finished(forest: Forest, graph: Graph, adjacency: Adjacency, next_exits: [Size]) {
-  require adjacency.is_of(graph) and forest.is_under_way(graph, adjacency, next_exits)
-  require every visit in forest.visits { visit.end != 0 }
-  require every at in forest.positions { at < graph.node_count }
-  claim forest.is_search_of(graph)
-
-  prove forest.nodes.size == graph.node_count
-  prove every ends in graph.edges {
-    forest.positions[ends.a] < forest.visits[forest.positions[ends.b]].end
-      and forest.positions[ends.b] < forest.visits[forest.positions[ends.a]].end
-  }
-}

@@ -41,8 +41,6 @@ proof fn run(graph: Graph, forest: Forest, low: Int, high: Int) {
   claim every node, at in forest.positions {
     forest.nodes[low..high].has(node) == (low <= at < high)
   }
-
-  prove every at in low..high { forest.nodes[low..high][at - low] == forest.nodes[at] }
 }
 
 // A sealed subtree with no loss and no other seal inside it is a piece.
@@ -60,8 +58,6 @@ proof fn whole_subtree(graph: Graph, forest: Forest, chains: Chains, loss: Loss,
     top,
     forest.nodes.size,
   )
-
-  run(graph, forest, top, forest.visits[top].end)
 }
 
 // A lost node's child takes its whole subtree with it, and the next child comes straight after.
@@ -77,8 +73,6 @@ proof fn child_subtree(graph: Graph, forest: Forest, chains: Chains, lost: Int, 
   claim every at in child..end {
     belongs(forest, chains, loss, at, forest.visits[lost].root) == (chains.starts[child] < lost)
   }
-
-  separation.starts_in_tree(graph, forest, chains, child)
 }
 
 proof fn all_listed(
