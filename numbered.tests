@@ -48,8 +48,9 @@ fn expect_tree_of(component: [Size], cut_nodes: [Size], tree: BlockTree) {
   expect model.components(Graph { node_count, edges }, :nothing).size == 1
 }
 
-test "every simple graph of up to 5 nodes agrees with deleting and searching" {
-  each_graph(each(0..=5), 1, expect_model_answers)
+test "every simple graph of up to 6 nodes agrees with deleting and searching" {
+  set_time_limit(120s)
+  each_graph(each(0..=6), 1, expect_model_answers)
 }
 
 test "every graph of 4 nodes with doubled edges agrees with deleting and searching" {
