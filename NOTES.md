@@ -16,4 +16,3 @@
 ## Other rules
 - The order of pieces, and of the nodes in a piece or a component, isn't promised beyond rule 5. They aren't sorted, since that would cost more than rule 6 allows.
 - If several edge ids are repeated, the lowest is the one reported.
-- A comparison that puts an id before itself, as `<=` does, is a panic. Only the first id is tried, and nothing else about a comparison is checked.

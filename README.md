@@ -20,7 +20,7 @@ fn main() {
   Console.print("{analysis.bridges()}")  // [4]
   Console.print(analysis.cut_nodes().join(" "))  // inn
   for piece in analysis.pieces_without_edge(4) {
-    Console.print(piece.sorted().join(" "))  // "inn mill well", and then "farm"
+    Console.print(piece.sorted().join(" "))  // "farm", and then "inn mill well"
   }
 }
 ```
@@ -32,9 +32,9 @@ demo/main.stet is a longer example, which reports who loses water when a pipe bu
 | Call | Use it when |
 |-|-|
 | `analyze(edges, nodes = [])` | Your ids can be compared with `<`: integers, text, tuples, or a record that `is Ordered`. |
-| `analyze_by(edges, node_before, edge_before, nodes = [])` | You have your own comparisons. Each is a named function that says whether one id comes strictly before another. Two ids are the same if neither does, and answers use the one that was given first. |
+| `analyze_by(edges, node_before, edge_before, nodes = [])` | You have your own comparisons. Each is a named function that says whether one id comes strictly before another. Two ids are the same if neither does, and answers use the one that was given first, looking in `nodes` before `edges`. |
 
-The graph's nodes are the ends of its edges and any others in `nodes`, where repeats do no harm. Both calls fail with `DuplicateEdge` if two edges have the same id. They sort the ids to number them, and the rest takes linear time. Reordering the input changes no answer, nor the order within one.
+The graph's nodes are the ends of its edges and any others in `nodes`, where repeats do no harm. Both calls fail with `DuplicateEdge` if two edges have the same id. They sort the ids to number them, and the rest takes linear time. Reordering the input changes no answer, nor the order within one, apart from which spelling stands for ids that your comparison ties.
 
 If your nodes and edges are already numbered from 0, `import graphs/bridges/numbered { Ends }` and skip the sort. `numbered.analyze(2, [Ends { a: 0, b: 1 }])` takes the number of nodes and the edges, and answers the same questions by number. An edge's number is its index, and a number that's out of range is a panic.
 
@@ -56,6 +56,19 @@ A *block* is a largest connected part that no single node's loss would split.
 - A node with no neighbors is a block with no edges.
 - A self-loop is in no block, and is never a bridge. So the cut nodes are exactly the nodes that are in several blocks.
 
-## How it's checked
+## What's proved
 
-The answers are tested against a model that deletes each node or edge and searches what remains. test/large.stet runs graphs of a million nodes.
+These hold for every graph that's given to `numbered`, which does the work for `analyze` and `analyze_by` too. "Connected" means that a walk exists along the edges that remain, as core/reach.stet defines it.
+- An edge is called a bridge exactly when its ends aren't connected without it.
+- A node is called a cut node exactly when its loss parts two other nodes that were connected.
+- The pieces of a removal list each remaining node of that component once, and nothing else. Two nodes are in the same piece exactly when they're still connected. The same goes for the components.
+- The analysis and those answers always finish, and never panic on numbers that are in range, given enough memory.
+- In `block_trees`, every edge but a self-loop is in a block. Two edges are in the same block exactly when what's left of them stays connected whichever node is lost.
+
+## What's only tested
+
+- The rest of the blocks: their nodes, their order, that none is repeated, the blocks of lone nodes, each tree's cut nodes and links, and the flat list from `blocks`. These are compared with a model that deletes and searches, on every simple graph of up to 6 nodes, and on generated graphs with parallel edges and self-loops.
+- Turning your ids into numbers and back, and that the order of the input makes no difference.
+- The running times. test/large.stet runs paths, stars and other awkward shapes of a million nodes. A random graph of a million nodes and two million edges takes about 1 s by number, and about 3 s with text ids.
+
+Your comparison is trusted to be a consistent order. One that puts the first id before itself, as `<=` would, is caught at run time with a panic.
