@@ -10,7 +10,7 @@
 2. A node is called a cut node exactly when deleting it parts two other nodes that were connected.
 3. The pieces of a removal are what a search would find afterward. Nobody is left out, listed twice, or put with someone that they can't reach.
 4. A block is a largest connected part that no single node's loss splits, and each component's blocks and cut nodes form one tree.
-5. The order in which I list my nodes, my edges or an edge's two ends never changes an answer.
+5. The order in which I list my nodes, my edges or an edge's two ends never changes an answer. The one exception is spelling: if my comparison ties several ids, answers use the one that I gave first, looking in `nodes` before `edges`, and at an edge's `a` before its `b`.
 6. Once ids are numbered, the analysis takes linear time, and listing pieces takes time in proportion to their size, however deep or lopsided my graph is.
 
 ## Other rules
