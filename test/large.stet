@@ -24,10 +24,18 @@ fn check(holds: Bool, what: Str) {
   if not holds { panic("wrong: {what}") }
 }
 
+fn check_time(part: Str, start: MonotonicTime) {
+  if Clock.monotonic() - start >= time_limit { panic("too slow: {part}") }
+}
+
 fn report(part: Str, start: MonotonicTime) {
-  taken = Clock.monotonic() - start
-  Console.print("{part}: {taken.ms()} ms")
-  check(taken < time_limit, "the time for {part}")
+  Console.print("{part}: {(Clock.monotonic() - start).ms()} ms")
+  check_time(part, start)
+}
+
+// Each id is the opposite of its number, so the sort has to turn them around.
+fn with_ids(edges: [Ends]) -> bridges.Analysis<Int, Int> {
+  bridges.analyze(List.filled_by(edges.size, i => Edge(-i, -edges[i].a, -edges[i].b)))
 }
 
 fn count(shape: Str, take edges: List<Ends>) -> Counts {
@@ -73,6 +81,39 @@ fn check_small_pieces() {
   }
 
   report("three million small listings", start)
+  check_small_pieces_by_id(with_ids(edges))
+}
+
+// Nor can a question afford to look through the ids. That would take hours, so this keeps an eye on
+// the time as it goes.
+fn check_small_pieces_by_id(analysis: bridges.Analysis<Int, Int>) {
+  part = "four million questions by id"
+  start = Clock.monotonic()
+  for node in 0..n {
+    check(analysis.pieces_without_node(-node) == [[-(node ^ 1)]], "a pair without one id")
+    check(analysis.pieces_without_edge(-n / 2 - node) == [[-1, 0]], "a bundle without one id")
+    check(not analysis.is_cut_node(-node), "whether an id is a cut node")
+    check(analysis.is_bridge(-node) == (0 < node < n / 2), "whether an id is a bridge")
+    if node % 1000 == 0 { check_time(part, start) }
+  }
+
+  report(part, start)
+}
+
+// Each of these answers has half a million lists or more, or else one list that long.
+fn check_large_answers_by_id() {
+  start = Clock.monotonic()
+  star = with_ids(edges_of(n - 1, i => (0, i + 1)))
+  check(star.pieces_without_node(0).size == n - 1, "a star without its center")
+  check(star.block_trees()[0].links.size == n - 1, "a star's links")
+
+  path = with_ids(edges_of(n - 1, i => (i, i + 1)))
+  check(path.pieces_without_edge(1 - n / 2).map(piece => piece.size) == [n / 2, n / 2], "halves")
+  check(path.block_trees()[0].cut_nodes.size == n - 2, "a path's cut nodes")
+
+  pairs = with_ids(edges_of(n / 2, i => (2 * i, 2 * i + 1)))
+  check(pairs.components().size == n / 2 and pairs.block_trees().size == n / 2, "pairs")
+  report("large answers by id", start)
 }
 
 fn check_random_ids() {
@@ -97,5 +138,6 @@ fn check_random_ids() {
 fn main() {
   check_shapes()
   check_small_pieces()
+  check_large_answers_by_id()
   check_random_ids()
 }
