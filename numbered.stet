@@ -102,12 +102,17 @@ pub fn Analysis.components(self) -> List<List<Size>> {
 // Builds the tree of blocks and cut nodes for each component, in the same order as `components`.
 pub fn Analysis.block_trees(self) -> List<BlockTree> {
   claim blocks.have_the_right_edges(@graph, result)
+  claim never panics
+  claim terminates
 
   blocks.trees(@graph, @forest, @chains)
 }
 
 // Builds the blocks of all the components, in the order that `block_trees` has them.
 pub fn Analysis.blocks(self) -> List<Block> {
+  claim never panics
+  claim terminates
+
   var all = List<Block>()
   for tree in take @block_trees() { all.append(tree.blocks) }
   all

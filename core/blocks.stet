@@ -3,7 +3,7 @@
 // A chain that's a cycle starts a block, as does a bridge. Any other chain joins the block of the
 // edge that it stopped at.
 
-part proofs/blocks
+part proofs/blocks, proofs/homes
 
 import ./chains { Chains }
 import ./forest { Forest }
@@ -35,30 +35,12 @@ type Builder { trees: List<BlockTree<Size, Size>>, homes: List<Home> }
 pub fn trees(graph: Graph, forest: Forest, chains: Chains) -> List<BlockTree<Size, Size>> {
   proved require is_analyzed(graph, forest, chains)
   claim have_the_right_edges(graph, result)
+  claim never panics
+  claim terminates
 
-  var builder = Builder { trees: [], homes: [] }
-  for at in 0..graph.node_count {
-    invariant builder.homes.size == at and builder.has_homes(forest, chains)
-
-    prove every earlier in 0..at {
-      head(forest, chains, earlier) <= earlier + 1
-        and forest.is_under(head(forest, chains, earlier), forest.visits[earlier].root)
-    }
-
-    builder.add_home(forest, chains, at)
-  }
-
-  for node in 0..graph.node_count { builder.add_node(forest, node) }
-
-  // A back edge is on a cycle with the tree's edge above its lower end, so they share a block.
-  for edge, ends in graph.edges {
-    invariant builder.has_edges_before(graph, forest, edge)
-
-    if ends.a == ends.b { continue }
-    home = builder.homes[forest.lower_end(ends)]
-    builder.trees[home.tree].blocks[home.block].edges.push(edge)
-  }
-
+  var builder = Builder.new(graph, forest, chains)
+  builder.add_nodes(graph, forest, chains)
+  builder.add_edges(graph, forest, chains)
   proof finished(graph, forest, chains, builder)
   builder.trees
 }
@@ -83,6 +65,27 @@ pub spec fn have_the_right_edges(graph: Graph, trees: [BlockTree<Size, Size>]) -
     }
 }
 
+// Gives each position its home, in trees whose blocks are still empty.
+fn Builder.new(graph: Graph, forest: Forest, chains: Chains) -> Builder {
+  proved require is_analyzed(graph, forest, chains)
+  claim result.is_laid_out(forest, chains) and result.is_blank()
+  claim never panics
+
+  var builder = Builder { trees: [], homes: [] }
+  for at in 0..graph.node_count {
+    invariant builder.homes.size == at and builder.is_blank()
+    invariant builder.has_room() and builder.is_all_used()
+    invariant are_homes(forest, chains, builder.homes)
+    invariant at == 0 or builder.homes[at - 1].tree == builder.trees.size - 1
+
+    prove at == forest.visits[at].root or forest.visits[at - 1].root == forest.visits[at].root
+    builder.add_home(forest, chains, at)
+  }
+
+  proof laid_out(graph, forest, chains, builder)
+  builder
+}
+
 // A root opens the block that its first child joins, so that a lone node has a block too.
 fn Builder.add_home(edit self, forest: Forest, chains: Chains, at: Size) {
   visit = forest.visits[at]
@@ -99,21 +102,58 @@ fn Builder.add_home(edit self, forest: Forest, chains: Chains, at: Size) {
   }
 }
 
+// `chains` is only for the claims, here and in `add_edges`.
+fn Builder.add_nodes(edit self, graph: Graph, forest: Forest, chains: Chains) {
+  proved require is_analyzed(graph, forest, chains)
+  proved require @is_laid_out(forest, chains) and @is_blank()
+  claim @is_laid_out(forest, chains) and @has_edges_before(graph, forest, 0)
+  claim never panics
+  claim terminates
+
+  for node in 0..graph.node_count {
+    invariant @homes == old @homes and @trees.size == old @trees.size
+    invariant every i, tree in @trees { has_same_edges(tree, (old @trees)[i]) }
+
+    index = @homes[forest.positions[node]].tree
+    add_node(edit @trees[index], graph, forest, chains, @homes, node)
+  }
+}
+
 // Puts a node in its own block and in each one that a child of it opens. If there are any of those,
-// it's a cut node.
-fn Builder.add_node(edit self, forest: Forest, node: Size) {
-  claim @homes == old @homes and @trees.size == old @trees.size
-  claim every i, tree in @trees { has_same_edges(tree, (old @trees)[i]) }
+// it's a cut node. `graph` and `chains` are only for the claims.
+fn add_node(
+  edit tree: BlockTree<Size, Size>,
+  graph: Graph,
+  forest: Forest,
+  chains: Chains,
+  homes: [Home],
+  node: Size,
+) {
+  proved require is_analyzed(graph, forest, chains) and node < graph.node_count
+  proved require homes.size == graph.node_count and are_homes(forest, chains, homes)
+  proved require has_openers(
+    forest,
+    chains,
+    homes,
+    homes[forest.positions[node]].tree,
+    tree.blocks.size,
+  )
+  claim has_same_edges(tree, old tree)
+  claim never panics
+  claim terminates
 
   at = forest.positions[node]
-  home = @homes[at]
-  edit tree = @trees[home.tree]
+  home = homes[at]
   tree.blocks[home.block].nodes.push(node)
 
   cut_node = tree.cut_nodes.size
   var child: Size = at + 1
   while child < forest.visits[at].end {
-    block = @homes[child].block
+    invariant at < child <= forest.visits[at].end
+    invariant child == forest.visits[at].end or forest.visits[child].parent == at
+    invariant has_same_edges(tree, old tree)
+
+    block = homes[child].block
     if block != home.block {
       if tree.cut_nodes.size == cut_node {
         tree.cut_nodes.push(node)
@@ -125,5 +165,23 @@ fn Builder.add_node(edit self, forest: Forest, node: Size) {
     }
 
     child = forest.visits[child].end
+  }
+}
+
+// A back edge is on a cycle with the tree's edge above its lower end, so they share a block.
+fn Builder.add_edges(edit self, graph: Graph, forest: Forest, chains: Chains) {
+  proved require is_analyzed(graph, forest, chains)
+  proved require @is_laid_out(forest, chains) and @has_edges_before(graph, forest, 0)
+  claim @is_laid_out(forest, chains) and @has_edges_before(graph, forest, graph.edges.size)
+  claim never panics
+
+  for edge, ends in graph.edges {
+    invariant @homes == old @homes and @trees.size == old @trees.size
+    invariant every i, tree in @trees { has_same_nodes(tree, (old @trees)[i]) }
+    invariant @has_edges_before(graph, forest, edge)
+
+    if ends.a == ends.b { continue }
+    home = @homes[forest.lower_end(ends)]
+    @trees[home.tree].blocks[home.block].edges.push(edge)
   }
 }

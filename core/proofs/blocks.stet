@@ -20,16 +20,6 @@ spec fn edge_head(graph: Graph, forest: Forest, chains: Chains, edge: Int) -> In
   head(forest, chains, forest.lower_end(graph.edges[edge]))
 }
 
-spec fn Builder.has_homes(self, forest: Forest, chains: Chains) -> Bool {
-  every at, home in @homes {
-    home.tree < @trees.size
-      and home.block < @trees[home.tree].blocks.size
-      and every other, its_home in @homes {
-        (home == its_home) == (head(forest, chains, at) == head(forest, chains, other))
-      }
-  }
-}
-
 spec fn Builder.has_edges_before(self, graph: Graph, forest: Forest, limit: Int) -> Bool {
   every i, tree in @trees {
     every j, block in tree.blocks {
@@ -47,11 +37,25 @@ spec fn has_same_edges(tree: BlockTree<Size, Size>, before: BlockTree<Size, Size
     and every i, block in tree.blocks { block.edges == before.blocks[i].edges }
 }
 
+spec fn has_same_nodes(tree: BlockTree<Size, Size>, before: BlockTree<Size, Size>) -> Bool {
+  tree.blocks.size == before.blocks.size
+    and tree.cut_nodes == before.cut_nodes
+    and tree.links == before.links
+    and every i, block in tree.blocks { block.nodes == before.blocks[i].nodes }
+}
+
 proof fn finished(graph: Graph, forest: Forest, chains: Chains, builder: Builder) {
-  require is_analyzed(graph, forest, chains) and builder.homes.size == graph.node_count
-  require builder.has_homes(forest, chains)
-    and builder.has_edges_before(graph, forest, graph.edges.size)
+  require is_analyzed(graph, forest, chains) and builder.is_laid_out(forest, chains)
+  require builder.has_edges_before(graph, forest, graph.edges.size)
   claim have_the_right_edges(graph, builder.trees)
+
+  prove every a in 0..graph.node_count {
+    every b in 0..graph.node_count {
+      (builder.homes[a] == builder.homes[b]) == (head(forest, chains, a) == head(forest, chains, b))
+    }
+  } by {
+    same_home(graph, forest, chains, builder.homes, a, b)
+  }
 
   prove every edge in 0..graph.edges.size {
     every other in 0..graph.edges.size {
