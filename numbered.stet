@@ -102,6 +102,10 @@ pub fn Analysis.components(self) -> List<List<Size>> {
 // Builds the tree of blocks and cut nodes for each component, in the same order as `components`.
 pub fn Analysis.block_trees(self) -> List<BlockTree> {
   claim blocks.have_the_right_edges(@graph, result)
+  claim every tree in result {
+    every block in tree.blocks { reach.is_block(@graph, block.nodes, block.edges) }
+  }
+
   claim never panics
   claim terminates
 

@@ -3,12 +3,15 @@
 // A chain that's a cycle starts a block, as does a bridge. Any other chain joins the block of the
 // edge that it stopped at.
 
-part proofs/blocks, proofs/homes
+part proofs/blocks, proofs/homes, proofs/members
 
 import ./chains { Chains }
 import ./forest { Forest }
 import ./graph { Graph }
-import ./reach { Loss, connects, end_besides, is_between_two, share_a_block }
+import ./reach {
+  Loss, ascends_below, connects, end_besides, hold_together, is_between_two, is_block,
+  share_a_block,
+}
 import ./separation { belongs, is_analyzed, is_sealed }
 
 // A largest connected part of the graph that no single node's loss would split. Both lists are in
@@ -35,6 +38,10 @@ type Builder { trees: List<BlockTree<Size, Size>>, homes: List<Home> }
 pub fn trees(graph: Graph, forest: Forest, chains: Chains) -> List<BlockTree<Size, Size>> {
   proved require is_analyzed(graph, forest, chains)
   claim have_the_right_edges(graph, result)
+  claim every tree in result {
+    every block in tree.blocks { is_block(graph, block.nodes, block.edges) }
+  }
+
   claim never panics
   claim terminates
 
@@ -42,6 +49,12 @@ pub fn trees(graph: Graph, forest: Forest, chains: Chains) -> List<BlockTree<Siz
   builder.add_nodes(graph, forest, chains)
   builder.add_edges(graph, forest, chains)
   proof finished(graph, forest, chains, builder)
+  prove every i, tree in builder.trees {
+    every j, block in tree.blocks { is_block(graph, block.nodes, block.edges) }
+  } by {
+    built_block(graph, forest, chains, builder, i, j)
+  }
+
   builder.trees
 }
 
@@ -107,12 +120,14 @@ fn Builder.add_nodes(edit self, graph: Graph, forest: Forest, chains: Chains) {
   proved require is_analyzed(graph, forest, chains)
   proved require @is_laid_out(forest, chains) and @is_blank()
   claim @is_laid_out(forest, chains) and @has_edges_before(graph, forest, 0)
+  claim @has_nodes_before(forest, graph.node_count)
   claim never panics
   claim terminates
 
   for node in 0..graph.node_count {
     invariant @homes == old @homes and @trees.size == old @trees.size
     invariant every i, tree in @trees { has_same_edges(tree, (old @trees)[i]) }
+    invariant @has_nodes_before(forest, node)
 
     index = @homes[forest.positions[node]].tree
     add_node(edit @trees[index], graph, forest, chains, @homes, node)
@@ -139,6 +154,7 @@ fn add_node(
     tree.blocks.size,
   )
   claim has_same_edges(tree, old tree)
+  claim has_node_added(forest, homes, node, graph.node_count, tree, old tree)
   claim never panics
   claim terminates
 
@@ -152,6 +168,9 @@ fn add_node(
     invariant at < child <= forest.visits[at].end
     invariant child == forest.visits[at].end or forest.visits[child].parent == at
     invariant has_same_edges(tree, old tree)
+    invariant has_node_added(forest, homes, node, child, tree, old tree)
+
+    prove if homes[child] != home { opener(homes, home.tree, homes[child].block) == child }
 
     block = homes[child].block
     if block != home.block {
@@ -172,7 +191,9 @@ fn add_node(
 fn Builder.add_edges(edit self, graph: Graph, forest: Forest, chains: Chains) {
   proved require is_analyzed(graph, forest, chains)
   proved require @is_laid_out(forest, chains) and @has_edges_before(graph, forest, 0)
+  proved require @has_nodes_before(forest, graph.node_count)
   claim @is_laid_out(forest, chains) and @has_edges_before(graph, forest, graph.edges.size)
+  claim @has_nodes_before(forest, graph.node_count)
   claim never panics
 
   for edge, ends in graph.edges {

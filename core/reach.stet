@@ -87,6 +87,35 @@ pub spec fn has_no_repeats(pieces: [List<Size>]) -> Bool {
   }
 }
 
+// Whether two nodes are connected, and stay so whichever other node is lost.
+pub spec fn hold_together(graph: Graph, a: Int, b: Int) -> Bool {
+  opaque
+  connects(graph, :nothing, a, b) and every node in 0..graph.node_count {
+    node == a or node == b or connects(graph, :node(node), a, b)
+  }
+}
+
+// Whether these are the nodes and edges of a block. It has just the nodes that hold together with
+// all of its own, so none could be added, and just the edges that join two of them.
+pub spec fn is_block(graph: Graph, nodes: [Size], edges: [Size]) -> Bool {
+  nodes.size > 0
+    and ascends_below(nodes, graph.node_count)
+    and ascends_below(edges, graph.edges.size)
+    and (every node in 0..graph.node_count {
+      nodes.has(node) == every other in nodes { hold_together(graph, other, node) }
+    })
+    and every edge, ends in graph.edges {
+      edges.has(edge) == (ends.a != ends.b and nodes.has(ends.a) and nodes.has(ends.b))
+    }
+}
+
+// Whether each number is higher than those before it, so that none is repeated.
+pub spec fn ascends_below(numbers: [Size], limit: Int) -> Bool {
+  every i, number in numbers {
+    number < limit and every earlier in 0..i { numbers[earlier] < number }
+  }
+}
+
 // Whether what's left of two edges stays connected whichever node is lost. Self-loops don't count.
 pub spec fn share_a_block(graph: Graph, edge: Int, other: Int) -> Bool {
   is_between_two(graph, edge)

@@ -23,7 +23,7 @@ spec fn edge_head(graph: Graph, forest: Forest, chains: Chains, edge: Int) -> In
 spec fn Builder.has_edges_before(self, graph: Graph, forest: Forest, limit: Int) -> Bool {
   every i, tree in @trees {
     every j, block in tree.blocks {
-      (every edge in block.edges { edge < limit }) and every edge in 0..limit {
+      ascends_below(block.edges, limit) and every edge in 0..limit {
         home = @homes[forest.lower_end(graph.edges[edge])]
         block.edges.has(edge)
           == (is_between_two(graph, edge) and home.tree == i and home.block == j)
