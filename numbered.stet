@@ -53,7 +53,7 @@ pub fn Analysis.is_bridge(self, edge: Size) -> Bool {
 pub fn Analysis.is_cut_node(self, node: Size) -> Bool {
   require node < @graph.node_count
   claim result == reach.is_cut_node(@graph, node) by {
-    separation.cut_test(@graph, @forest, @chains, @is_cut, node)
+    separation.cut_test(@graph, @forest, @chains, node)
   }
 
   claim never panics
@@ -104,6 +104,10 @@ pub fn Analysis.block_trees(self) -> List<BlockTree> {
   claim blocks.have_the_right_edges(@graph, result)
   claim every tree in result {
     every block in tree.blocks { reach.is_block(@graph, block.nodes, block.edges) }
+  }
+
+  claim every tree in result {
+    blocks.has_the_right_cut_nodes(@graph, tree) and blocks.has_the_right_links(tree)
   }
 
   claim never panics

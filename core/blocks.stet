@@ -3,7 +3,7 @@
 // A chain that's a cycle starts a block, as does a bridge. Any other chain joins the block of the
 // edge that it stopped at.
 
-part proofs/blocks, proofs/homes, proofs/members
+part proofs/blocks, proofs/homes, proofs/links, proofs/members
 
 import ./chains { Chains }
 import ./forest { Forest }
@@ -42,6 +42,10 @@ pub fn trees(graph: Graph, forest: Forest, chains: Chains) -> List<BlockTree<Siz
     every block in tree.blocks { is_block(graph, block.nodes, block.edges) }
   }
 
+  claim every tree in result {
+    has_the_right_cut_nodes(graph, tree) and has_the_right_links(tree)
+  }
+
   claim never panics
   claim terminates
 
@@ -55,7 +59,42 @@ pub fn trees(graph: Graph, forest: Forest, chains: Chains) -> List<BlockTree<Siz
     built_block(graph, forest, chains, builder, i, j)
   }
 
+  prove every i, tree in builder.trees { has_the_right_cut_nodes(graph, tree) } by {
+    built_cut_nodes(graph, forest, chains, builder, i)
+  }
+
   builder.trees
+}
+
+pub spec fn has_node(tree: BlockTree<Size, Size>, node: Int) -> Bool {
+  any block in tree.blocks { block.nodes.has(node) }
+}
+
+// Whether a tree lists just the cut nodes that are in its blocks, in ascending order.
+pub spec fn has_the_right_cut_nodes(graph: Graph, tree: BlockTree<Size, Size>) -> Bool {
+  ascends_below(tree.cut_nodes, graph.node_count) and every node in 0..graph.node_count {
+    tree.cut_nodes.has(node) == (has_node(tree, node) and reach.is_cut_node(graph, node))
+  }
+}
+
+// Whether each cut node is linked to just the blocks that it's in, once each and in order.
+pub spec fn has_the_right_links(tree: BlockTree<Size, Size>) -> Bool {
+  (every i, link in tree.links {
+    link.cut_node < tree.cut_nodes.size
+      and link.block < tree.blocks.size
+      and every earlier in 0..i { comes_before(tree.links[earlier], link) }
+  })
+    and every cut_node, node in tree.cut_nodes {
+      every j, block in tree.blocks { is_linked(tree.links, cut_node, j) == block.nodes.has(node) }
+    }
+}
+
+pub spec fn is_linked(links: [Link], cut_node: Int, block: Int) -> Bool {
+  any link in links { link.cut_node == cut_node and link.block == block }
+}
+
+pub spec fn comes_before(a: Link, b: Link) -> Bool {
+  a.cut_node < b.cut_node or (a.cut_node == b.cut_node and a.block < b.block)
 }
 
 // Whether every edge but a self-loop is in a block, with just the edges that it shares one with.
@@ -120,17 +159,19 @@ fn Builder.add_nodes(edit self, graph: Graph, forest: Forest, chains: Chains) {
   proved require is_analyzed(graph, forest, chains)
   proved require @is_laid_out(forest, chains) and @is_blank()
   claim @is_laid_out(forest, chains) and @has_edges_before(graph, forest, 0)
-  claim @has_nodes_before(forest, graph.node_count)
+  claim @has_nodes_before(forest, graph.node_count) and @has_cuts_before(forest, graph.node_count)
   claim never panics
   claim terminates
 
   for node in 0..graph.node_count {
     invariant @homes == old @homes and @trees.size == old @trees.size
     invariant every i, tree in @trees { has_same_edges(tree, (old @trees)[i]) }
-    invariant @has_nodes_before(forest, node)
+    invariant @has_nodes_before(forest, node) and @has_cuts_before(forest, node)
 
     index = @homes[forest.positions[node]].tree
+    spec before = @trees[index]
     add_node(edit @trees[index], graph, forest, chains, @homes, node)
+    proof links_stay_right(forest, @homes, node, @trees[index], before)
   }
 }
 
@@ -155,6 +196,7 @@ fn add_node(
   )
   claim has_same_edges(tree, old tree)
   claim has_node_added(forest, homes, node, graph.node_count, tree, old tree)
+  claim has_links_added(forest, homes, node, graph.node_count, tree, old tree)
   claim never panics
   claim terminates
 
@@ -169,6 +211,7 @@ fn add_node(
     invariant child == forest.visits[at].end or forest.visits[child].parent == at
     invariant has_same_edges(tree, old tree)
     invariant has_node_added(forest, homes, node, child, tree, old tree)
+    invariant has_links_added(forest, homes, node, child, tree, old tree)
 
     prove if homes[child] != home { opener(homes, home.tree, homes[child].block) == child }
 
@@ -192,8 +235,9 @@ fn Builder.add_edges(edit self, graph: Graph, forest: Forest, chains: Chains) {
   proved require is_analyzed(graph, forest, chains)
   proved require @is_laid_out(forest, chains) and @has_edges_before(graph, forest, 0)
   proved require @has_nodes_before(forest, graph.node_count)
+    and @has_cuts_before(forest, graph.node_count)
   claim @is_laid_out(forest, chains) and @has_edges_before(graph, forest, graph.edges.size)
-  claim @has_nodes_before(forest, graph.node_count)
+  claim @has_nodes_before(forest, graph.node_count) and @has_cuts_before(forest, graph.node_count)
   claim never panics
 
   for edge, ends in graph.edges {

@@ -56,14 +56,18 @@ pub proof fn bridge_test(graph: Graph, forest: Forest, chains: Chains, edge: Int
   }
 }
 
-// A node is a cut node just when it's marked as one.
-pub proof fn cut_test(graph: Graph, forest: Forest, chains: Chains, is_cut: [Bool], node: Int) {
-  require is_analyzed(graph, forest, chains) and chains.are_cuts(forest, is_cut)
-  require 0 <= node < graph.node_count
-  claim reach.is_cut_node(graph, node) == is_cut[forest.positions[node]]
+// A node is a cut node just when the subtree of some child can be cut off.
+pub proof fn cut_test(graph: Graph, forest: Forest, chains: Chains, node: Int) {
+  require is_analyzed(graph, forest, chains) and 0 <= node < graph.node_count
 
-  lost = forest.positions[node]
-  if is_cut[lost] {
+  spec lost = forest.positions[node]
+  spec is_cut = any at, visit in forest.visits {
+    visit.parent == lost and chains.can_be_cut_off(forest, at)
+  }
+
+  claim reach.is_cut_node(graph, node) == is_cut
+
+  if is_cut {
     prove every at, visit in forest.visits {
       if visit.parent == lost and chains.can_be_cut_off(forest, at) {
         reach.is_cut_node(graph, node)

@@ -53,6 +53,7 @@ spec fn Builder.is_built(self, graph: Graph, forest: Forest, chains: Chains) -> 
   is_analyzed(graph, forest, chains)
     and @is_laid_out(forest, chains)
     and @has_nodes_before(forest, graph.node_count)
+    and @has_cuts_before(forest, graph.node_count)
     and @has_edges_before(graph, forest, graph.edges.size)
 }
 
