@@ -102,14 +102,7 @@ pub fn Analysis.components(self) -> List<List<Size>> {
 // Builds the tree of blocks and cut nodes for each component, in the same order as `components`.
 pub fn Analysis.block_trees(self) -> List<BlockTree> {
   claim blocks.have_the_right_edges(@graph, result)
-  claim every tree in result {
-    every block in tree.blocks { reach.is_block(@graph, block.nodes, block.edges) }
-  }
-
-  claim every tree in result {
-    blocks.has_the_right_cut_nodes(@graph, tree) and blocks.has_the_right_links(tree)
-  }
-
+  claim blocks.are_block_trees(@graph, result)
   claim never panics
   claim terminates
 

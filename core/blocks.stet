@@ -3,7 +3,7 @@
 // A chain that's a cycle starts a block, as does a bridge. Any other chain joins the block of the
 // edge that it stopped at.
 
-part proofs/blocks, proofs/homes, proofs/links, proofs/members
+part block_rules, proofs/blocks, proofs/homes, proofs/links, proofs/members, proofs/trees
 
 import ./chains { Chains }
 import ./forest { Forest }
@@ -38,14 +38,7 @@ type Builder { trees: List<BlockTree<Size, Size>>, homes: List<Home> }
 pub fn trees(graph: Graph, forest: Forest, chains: Chains) -> List<BlockTree<Size, Size>> {
   proved require is_analyzed(graph, forest, chains)
   claim have_the_right_edges(graph, result)
-  claim every tree in result {
-    every block in tree.blocks { is_block(graph, block.nodes, block.edges) }
-  }
-
-  claim every tree in result {
-    has_the_right_cut_nodes(graph, tree) and has_the_right_links(tree)
-  }
-
+  claim are_block_trees(graph, result)
   claim never panics
   claim terminates
 
@@ -53,68 +46,8 @@ pub fn trees(graph: Graph, forest: Forest, chains: Chains) -> List<BlockTree<Siz
   builder.add_nodes(graph, forest, chains)
   builder.add_edges(graph, forest, chains)
   proof finished(graph, forest, chains, builder)
-  prove every i, tree in builder.trees {
-    every j, block in tree.blocks { is_block(graph, block.nodes, block.edges) }
-  } by {
-    built_block(graph, forest, chains, builder, i, j)
-  }
-
-  prove every i, tree in builder.trees { has_the_right_cut_nodes(graph, tree) } by {
-    built_cut_nodes(graph, forest, chains, builder, i)
-  }
-
+  proof built_trees(graph, forest, chains, builder)
   builder.trees
-}
-
-pub spec fn has_node(tree: BlockTree<Size, Size>, node: Int) -> Bool {
-  any block in tree.blocks { block.nodes.has(node) }
-}
-
-// Whether a tree lists just the cut nodes that are in its blocks, in ascending order.
-pub spec fn has_the_right_cut_nodes(graph: Graph, tree: BlockTree<Size, Size>) -> Bool {
-  ascends_below(tree.cut_nodes, graph.node_count) and every node in 0..graph.node_count {
-    tree.cut_nodes.has(node) == (has_node(tree, node) and reach.is_cut_node(graph, node))
-  }
-}
-
-// Whether each cut node is linked to just the blocks that it's in, once each and in order.
-pub spec fn has_the_right_links(tree: BlockTree<Size, Size>) -> Bool {
-  (every i, link in tree.links {
-    link.cut_node < tree.cut_nodes.size
-      and link.block < tree.blocks.size
-      and every earlier in 0..i { comes_before(tree.links[earlier], link) }
-  })
-    and every cut_node, node in tree.cut_nodes {
-      every j, block in tree.blocks { is_linked(tree.links, cut_node, j) == block.nodes.has(node) }
-    }
-}
-
-pub spec fn is_linked(links: [Link], cut_node: Int, block: Int) -> Bool {
-  any link in links { link.cut_node == cut_node and link.block == block }
-}
-
-pub spec fn comes_before(a: Link, b: Link) -> Bool {
-  a.cut_node < b.cut_node or (a.cut_node == b.cut_node and a.block < b.block)
-}
-
-// Whether every edge but a self-loop is in a block, with just the edges that it shares one with.
-pub spec fn have_the_right_edges(graph: Graph, trees: [BlockTree<Size, Size>]) -> Bool {
-  (every tree in trees {
-    every block in tree.blocks {
-      every edge in block.edges {
-        is_between_two(graph, edge) and every other in 0..graph.edges.size {
-          block.edges.has(other) == share_a_block(graph, edge, other)
-        }
-      }
-    }
-  })
-    and every edge in 0..graph.edges.size {
-      if is_between_two(graph, edge) {
-        any tree in trees {
-          any block in tree.blocks { block.edges.has(edge) }
-        }
-      }
-    }
 }
 
 // Gives each position its home, in trees whose blocks are still empty.

@@ -71,17 +71,40 @@ proof fn built_block(
   spec block = builder.trees[i].blocks[j]
   claim is_block(graph, block.nodes, block.edges)
 
-  first = opener(builder.homes, i, j)
-  top = head(forest, chains, first)
+  built_members(graph, forest, chains, builder, i, j)
+  top = head(forest, chains, opener(builder.homes, i, j))
+  members_are_block(graph, forest, chains, top, block.nodes, block.edges)
+}
+
+proof fn built_members(
+  graph: Graph,
+  forest: Forest,
+  chains: Chains,
+  builder: Builder,
+  i: Int,
+  j: Int,
+) {
+  require builder.is_built(graph, forest, chains)
+  require 0 <= i < builder.trees.size and 0 <= j < builder.trees[i].blocks.size
+
+  spec block = builder.trees[i].blocks[j]
+  spec first = opener(builder.homes, i, j)
+  spec top = head(forest, chains, first)
+  claim is_member(forest, chains, top, top)
+  claim every node, at in forest.positions {
+    block.nodes.has(node) == is_member(forest, chains, at, top)
+  }
+
+  claim every edge, ends in graph.edges {
+    block.edges.has(edge) == (ends.a != ends.b and edge_head(graph, forest, chains, edge) == top)
+  }
+
   prove every at in 0..graph.node_count {
     holds(forest, builder.homes, i, j, at) == is_member(forest, chains, at, top)
       and (builder.homes[at] == builder.homes[first]) == (head(forest, chains, at) == top)
   } by {
     same_home(graph, forest, chains, builder.homes, at, first)
   }
-
-  prove block.nodes.has(forest.nodes[first])
-  members_are_block(graph, forest, chains, top, block.nodes, block.edges)
 }
 
 proof fn members_are_block(
