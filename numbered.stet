@@ -111,11 +111,21 @@ pub fn Analysis.block_trees(self) -> List<BlockTree> {
 
 // Builds the blocks of all the components, in the order that `block_trees` has them.
 pub fn Analysis.blocks(self) -> List<Block> {
+  claim blocks.are_all_blocks(@graph, result)
+  claim result == @block_trees().flat_map(tree => tree.blocks)
   claim never panics
   claim terminates
 
+  trees = @block_trees()
+  spec built = trees
   var all = List<Block>()
-  for tree in take @block_trees() { all.append(tree.blocks) }
+  for done, tree in take trees {
+    invariant all == built[..done].flat_map(each => each.blocks)
+
+    all.append(tree.blocks)
+  }
+
+  proof blocks.flattened(@graph, built)
   all
 }
 

@@ -20,6 +20,20 @@ pub spec fn are_block_trees(graph: Graph, trees: [BlockTree<Size, Size>]) -> Boo
     }
 }
 
+// Whether a list has every block of a graph once, and nothing else.
+pub spec fn are_all_blocks(graph: Graph, blocks: [Block<Size, Size>]) -> Bool {
+  are_distinct_blocks(graph, blocks)
+    and (every block: Block<Size, Size> {
+      if is_block(graph, block.nodes, block.edges) { blocks.has(block) }
+    })
+    and (every node in 0..graph.node_count {
+      any block in blocks { block.nodes.has(node) }
+    })
+    and every edge, ends in graph.edges {
+      ends.a == ends.b or any block in blocks { block.edges.has(edge) }
+    }
+}
+
 pub spec fn is_block_tree(graph: Graph, tree: BlockTree<Size, Size>) -> Bool {
   are_distinct_blocks(graph, tree.blocks)
     and spans_a_component(graph, tree)

@@ -174,3 +174,35 @@ proof fn same_numbers(a: [Size], b: [Size], limit: Size) {
 
   same_members_sorted(a, b, (x, y) => x < y)
 }
+
+// Laid end to end, the trees' blocks are all the blocks.
+pub proof fn flattened(graph: Graph, trees: [BlockTree<Size, Size>]) {
+  require are_block_trees(graph, trees) and have_the_right_edges(graph, trees)
+  claim are_all_blocks(graph, trees.flat_map(tree => tree.blocks))
+
+  flattened_up_to(graph, trees, trees.size)
+}
+
+proof fn flattened_up_to(graph: Graph, trees: [BlockTree<Size, Size>], count: Int) {
+  require are_block_trees(graph, trees) and 0 <= count <= trees.size
+
+  spec all = trees[..count].flat_map(tree => tree.blocks)
+  claim are_distinct_blocks(graph, all)
+  claim every block in all {
+    any i in 0..count { trees[i].blocks.has(block) }
+  }
+
+  claim every i in 0..count {
+    every block in trees[i].blocks { all.has(block) }
+  }
+
+  decreases count
+
+  if count > 0 {
+    flattened_up_to(graph, trees, count - 1)
+    earlier = trees[..count - 1].flat_map(tree => tree.blocks)
+    prove all == earlier + trees[count - 1].blocks
+    prove every block in trees[count - 1].blocks { has_node(trees[count - 1], block.nodes[0]) }
+    prove every block in earlier { not has_node(trees[count - 1], block.nodes[0]) }
+  }
+}
