@@ -19,6 +19,7 @@ pub type Link = blocks.Link
 
 pub type Analysis { graph: Graph, forest: Forest, chains: Chains, is_cut: List<Bool> }
   claim separation.is_analyzed(@graph, @forest, @chains)
+  claim @forest.has_lowest_roots()
   claim @chains.are_cuts(@forest, @is_cut)
 
 // The nodes are those below `node_count`, and an edge's number is its index in `edges`.
@@ -92,7 +93,7 @@ pub fn Analysis.cut_nodes(self) -> List<Size> {
 
 // Returns the nodes of each connected component. The components are in order of their lowest nodes.
 pub fn Analysis.components(self) -> List<List<Size>> {
-  claim reach.are_components(@graph, result)
+  claim reach.are_components(@graph, result) and reach.go_by_lowest(result)
   claim never panics
   claim terminates
 
@@ -102,7 +103,7 @@ pub fn Analysis.components(self) -> List<List<Size>> {
 // Builds the tree of blocks and cut nodes for each component, in the same order as `components`.
 pub fn Analysis.block_trees(self) -> List<BlockTree> {
   claim blocks.have_the_right_edges(@graph, result)
-  claim blocks.are_block_trees(@graph, result)
+  claim blocks.are_block_trees(@graph, result) and blocks.go_by_lowest(@graph, result)
   claim never panics
   claim terminates
 

@@ -20,6 +20,17 @@ pub spec fn are_block_trees(graph: Graph, trees: [BlockTree<Size, Size>]) -> Boo
     }
 }
 
+// Whether the trees are in order of their lowest nodes.
+pub spec fn go_by_lowest(graph: Graph, trees: [BlockTree<Size, Size>]) -> Bool {
+  every i, tree in trees {
+    every earlier in 0..i {
+      any lowest in 0..graph.node_count {
+        has_node(trees[earlier], lowest) and every node in 0..=lowest { not has_node(tree, node) }
+      }
+    }
+  }
+}
+
 // Whether a list has every block of a graph once, and nothing else.
 pub spec fn are_all_blocks(graph: Graph, blocks: [Block<Size, Size>]) -> Bool {
   are_distinct_blocks(graph, blocks)

@@ -37,8 +37,9 @@ type Builder { trees: List<BlockTree<Size, Size>>, homes: List<Home> }
 // Returns a tree for each component, in order of their lowest nodes.
 pub fn trees(graph: Graph, forest: Forest, chains: Chains) -> List<BlockTree<Size, Size>> {
   proved require is_analyzed(graph, forest, chains)
+  proved require forest.has_lowest_roots()
   claim have_the_right_edges(graph, result)
-  claim are_block_trees(graph, result)
+  claim are_block_trees(graph, result) and go_by_lowest(graph, result)
   claim never panics
   claim terminates
 
@@ -47,6 +48,7 @@ pub fn trees(graph: Graph, forest: Forest, chains: Chains) -> List<BlockTree<Siz
   builder.add_edges(graph, forest, chains)
   proof finished(graph, forest, chains, builder)
   proof built_trees(graph, forest, chains, builder)
+  proof built_in_order(graph, forest, chains, builder)
   builder.trees
 }
 

@@ -25,13 +25,14 @@ pub data Forest {
 // Each tree's root is the lowest node of its component, and the trees are in order of their roots.
 pub fn Forest.of(graph: Graph, adjacency: Adjacency) -> Forest {
   proved require adjacency.is_of(graph)
-  claim result.is_search_of(graph)
+  claim result.is_search_of(graph) and result.has_lowest_roots()
 
   positions = List<Size>.filled(graph.node_count, graph.node_count)
   var forest = Forest { nodes: [], visits: [], positions }
   var next_exits = List<Size>()
   for node in 0..graph.node_count {
     invariant every earlier in 0..node { forest.positions[earlier] < graph.node_count }
+    invariant forest.has_lowest_roots()
 
     if not forest.has_visited(node) { forest.grow_tree(graph, adjacency, node, edit next_exits) }
   }
@@ -52,7 +53,9 @@ fn Forest.grow_tree(
   proved require adjacency.is_of(graph) and @is_under_way(graph, adjacency, next_exits)
   proved require every visit in @visits { visit.end != 0 }
   proved require start < graph.node_count and @positions[start] >= graph.node_count
-  claim @is_under_way(graph, adjacency, next_exits)
+  proved require @has_lowest_roots()
+    and every lower in 0..start { @positions[lower] < graph.node_count }
+  claim @is_under_way(graph, adjacency, next_exits) and @has_lowest_roots()
   claim every visit in @visits { visit.end != 0 }
   claim every node, position in old @positions {
     if node == start or position < graph.node_count { @positions[node] < graph.node_count }
@@ -72,6 +75,7 @@ fn Forest.grow_tree(
     invariant @is_numbering(graph)
     invariant @is_linked(graph)
     invariant @is_nested()
+    invariant @has_lowest_roots()
     invariant @has_tried(adjacency, next_exits)
     invariant root <= at < @visits.size and @visits[at].end == 0 and @visits[at].root == root
     invariant every top, visit in @visits {
@@ -140,6 +144,13 @@ pub spec fn Forest.is_search_of(self, graph: Graph) -> Bool {
       @is_under(@positions[ends.a], @positions[ends.b])
         or @is_under(@positions[ends.b], @positions[ends.a])
     }
+}
+
+// Whether every node that's lower than a root comes before it.
+pub spec fn Forest.has_lowest_roots(self) -> Bool {
+  @nodes.size == @visits.size and every at, visit in @visits {
+    at != visit.root or every node, position in @positions { node >= @nodes[at] or position < at }
+  }
 }
 
 // Whether a position is in the subtree of another.

@@ -13,7 +13,8 @@ import ./separation { belongs, is_analyzed, is_sealed }
 // only for the claim.
 pub fn components(graph: Graph, forest: Forest, chains: Chains) -> List<List<Size>> {
   proved require is_analyzed(graph, forest, chains)
-  claim reach.are_components(graph, result)
+  proved require forest.has_lowest_roots()
+  claim reach.are_components(graph, result) and reach.go_by_lowest(result)
 
   var pieces = List<List<Size>>()
   for at, visit in forest.visits {
@@ -27,6 +28,7 @@ pub fn components(graph: Graph, forest: Forest, chains: Chains) -> List<List<Siz
   }
 
   proof are_distinct_pieces(graph, forest, chains, :nothing, pieces)
+  proof roots_are_lowest(graph, forest, chains, pieces)
   pieces
 }
 

@@ -69,6 +69,17 @@ pub spec fn are_components(graph: Graph, components: [List<Size>]) -> Bool {
     }
 }
 
+// Whether some lists are in order of their lowest nodes.
+pub spec fn go_by_lowest(lists: [List<Size>]) -> Bool {
+  every i, list in lists {
+    every earlier in 0..i {
+      any lowest in lists[earlier] {
+        every node in list { lowest < node }
+      }
+    }
+  }
+}
+
 pub spec fn is_piece(graph: Graph, loss: Loss, piece: [Size]) -> Bool {
   piece.size > 0 and every a in piece {
     a < graph.node_count

@@ -29,6 +29,24 @@ proof fn built_trees(graph: Graph, forest: Forest, chains: Chains, builder: Buil
   }
 }
 
+// Each tree's lowest node is its root, which opens its first block.
+proof fn built_in_order(graph: Graph, forest: Forest, chains: Chains, builder: Builder) {
+  require builder.is_built(graph, forest, chains) and forest.has_lowest_roots()
+  claim go_by_lowest(graph, builder.trees)
+
+  prove every i, tree in builder.trees {
+    every earlier in 0..i {
+      root = forest.nodes[opener(builder.homes, earlier, 0)]
+      has_node(builder.trees[earlier], root) and every node in 0..=root { not has_node(tree, node) }
+    }
+  } by {
+    built_nodes(graph, forest, chains, builder, i)
+    built_nodes(graph, forest, chains, builder, earlier)
+    first = opener(builder.homes, earlier, 0)
+    prove forest.visits[first].root == first
+  }
+}
+
 // A block's opener is in no earlier block.
 proof fn built_distinct(graph: Graph, forest: Forest, chains: Chains, builder: Builder, i: Int) {
   require builder.is_built(graph, forest, chains) and 0 <= i < builder.trees.size
