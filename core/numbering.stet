@@ -1,10 +1,12 @@
 // Numbers a user's ids by their rank, so that no number depends on the order they were given in.
 
+part proofs/numbering
+
 // Says whether one id comes strictly before another. Two ids are the same if neither does.
 pub type Before<Id> = fn(Id, Id) -> Bool
 
 // An id's number is its index in `ids`, which is ascending and has no repeats.
-pub type Numbering<Id: Copy + Owned> { pub readonly ids: List<Id>, before: Before<Id> }
+pub type Numbering<Id: Copy + Owned> { pub readonly ids: List<Id>, pub readonly before: Before<Id> }
 
 type Mention<Id: Copy + Owned> { id: Id, index: Size }
 
@@ -13,18 +15,47 @@ pub fn number<Id: Copy + Owned>(
   take ids: List<Id>,
   take before: Before<Id>,
 ) -> (Numbering<Id>, List<Size>) {
-  // With `<=` for an order, each mention of a node would silently become a node of its own.
-  if ids.first() is some(id) and before(id, id) {
-    panic("an id can't come before itself, so compare ids with < and not <=")
+  claim identical(result.0.before, before)
+  claim result.0.ids.size <= ids.size and result.1.size == ids.size
+  claim every number in result.1 { number < result.0.ids.size }
+  claim if is_order(ids, before) {
+    result.0.is_of(ids) and every index, id in ids { result.0.is_number_of(result.1[index], id) }
   }
 
+  claim never panics except [refuse_order]
+  claim terminates
+
+  // With `<=` for an order, each mention of a node would silently become a node of its own.
+  if ids.first() is some(id) and before(id, id) { refuse_order() }
+
+  spec given = ids
   var numbers = List<Size>.filled(ids.size, 0), mentions = List<Mention<Id>>()
-  for index, id in take ids { mentions.push(Mention { id, index }) }
+  for index, id in take ids {
+    invariant are_in_place(mentions, given, index)
+
+    mentions.push(Mention { id, index })
+  }
+
+  spec unsorted = mentions
   mentions.sort_with((a, b) => before(a.id, b.id))
+  spec sorted = mentions
+  proof sorting_ranks(sorted, unsorted, given, before)
 
   var distinct = List<Id>()
-  for mention in take mentions {
+  for done, mention in take mentions {
+    invariant numbers.size == given.size
+      and distinct.size <= done
+      and (done == 0 or distinct.size > 0)
+    invariant every number in numbers { number == 0 or number < distinct.size }
+    invariant if is_order(given, before) {
+      are_numbered(sorted, done, distinct, numbers, given, before)
+    }
+
     is_repeat = distinct.last() is some(last) and not before(last, mention.id)
+    proof if is_order(given, before) {
+      next_mention(sorted, done, distinct, numbers, given, before)
+    }
+
     if not is_repeat { distinct.push(mention.id) }
     numbers[mention.index] = distinct.size - 1
   }
@@ -32,8 +63,20 @@ pub fn number<Id: Copy + Owned>(
   (Numbering { ids: distinct, before }, numbers)
 }
 
+pub fn refuse_order() -> never {
+  panic("an id can't come before itself, so compare ids with < and not <=")
+}
+
 // Returns an id's number, by binary search.
 pub fn Numbering.find(self, id: Id) -> Size? {
+  claim if result is some(number) { number < @ids.size }
+  claim if @can_place(id) {
+    every number in 0..@ids.size { (result == number) == @is_number_of(number, id) }
+  }
+
+  claim never panics
+  claim terminates
+
   at = @ids.partition_point(other => @before(other, id))
   if at < @ids.size and not @before(id, @ids[at]) { at } else { none }
 }
@@ -45,4 +88,42 @@ pub fn Numbering.first_repeat(self, numbers: [Size]) -> Id? {
   var counts = List.filled(@ids.size, 0)
   for number in numbers { counts[number] += 1 }
   @ids[try counts.find_where(count => count > 1)]
+}
+
+// Whether a comparison is a consistent order of some ids, as a sort needs.
+pub spec fn is_order<Id: Copy + Owned>(ids: [Id], before: Before<Id>) -> Bool {
+  is_strict_weak_order(ids, (a, b) => before(a, b))
+}
+
+pub spec fn is_same<Id: Copy + Owned>(a: Id, b: Id, before: Before<Id>) -> Bool {
+  not before(a, b) and not before(b, a)
+}
+
+// Whether an id is one of those given, and isn't the same as any before it.
+pub spec fn is_first<Id: Copy + Owned>(id: Id, given: [Id], before: Before<Id>) -> Bool {
+  any index, other in given {
+    identical(other, id) and every earlier in 0..index { not is_same(given[earlier], id, before) }
+  }
+}
+
+// Whether each of the given ids has one number, and each number has the id that was given first.
+pub spec fn Numbering.is_of(self, given: [Id]) -> Bool {
+  @is_ascending() and (every id in @ids { is_first(id, given, @before) }) and every id in given {
+    any number in 0..@ids.size { @is_number_of(number, id) }
+  }
+}
+
+pub spec fn Numbering.is_number_of(self, number: Int, id: Id) -> Bool {
+  0 <= number < @ids.size and is_same(@ids[number], id, @before)
+}
+
+pub spec fn Numbering.is_ascending(self) -> Bool {
+  every number, id in @ids {
+    every lower in 0..number { @before(@ids[lower], id) }
+  }
+}
+
+// Whether the ids are in order, and the comparison is consistent on them and one more.
+pub spec fn Numbering.can_place(self, id: Id) -> Bool {
+  @is_ascending() and is_order(@ids + [id], @before)
 }
