@@ -6,8 +6,11 @@
 
 pub module
 
+part core/id_rules, core/proofs/ids
+
 import ./core/blocks
-import ./core/numbering { Before, Numbering }
+import ./core/graph { Graph }
+import ./core/numbering { Before, Numbering, is_first, is_order, is_same }
 import ./numbered
 
 // An undirected edge. For a self-loop, `a` and `b` are the same node.
@@ -44,6 +47,8 @@ pub type Analysis<NodeId: Copy + Owned, EdgeId: Copy + Owned> {
   edges: Numbering<EdgeId>,
   by_number: numbered.Analysis,
 }
+  claim @by_number.subject().node_count == @nodes.ids.size
+  claim @by_number.subject().edges.size == @edges.ids.size
 
 // Analyzes a graph whose ids can be compared with `<`. Its nodes are the ends of its edges, and any
 // others in `nodes`. (`Key` rules out floats, since NaN has no place in an order.)
@@ -51,6 +56,21 @@ pub fn analyze<NodeId: Key + Ordered + Copy + Owned, EdgeId: Key + Ordered + Cop
   edges: [Edge<NodeId, EdgeId>],
   nodes: [NodeId] = [],
 ) -> Analysis<NodeId, EdgeId> fails DuplicateEdge<EdgeId> {
+  claim fails == has_repeat(edges, (a, b) => a < b)
+  claim if fails DuplicateEdge { id } { is_lowest_repeat(id, edges, (a, b) => a < b) }
+  claim if succeeds {
+    result.is_of(edges, nodes)
+      and (every a: NodeId {
+        every b: NodeId { result.nodes.before(a, b) == (a < b) }
+      })
+      and every a: EdgeId {
+        every b: EdgeId { result.edges.before(a, b) == (a < b) }
+      }
+  }
+
+  claim never panics
+  claim terminates
+
   analyze_by(edges, is_less, is_less, nodes)
 }
 
@@ -65,11 +85,29 @@ pub fn analyze_by<NodeId: Copy + Owned, EdgeId: Copy + Owned>(
   take edge_before: Before<EdgeId>,
   nodes: [NodeId] = [],
 ) -> Analysis<NodeId, EdgeId> fails DuplicateEdge<EdgeId> {
+  spec orders_edges = is_order(edge_ids(edges), old edge_before)
+  spec orders_both = orders_edges and is_order(node_ids(edges, nodes), old node_before)
+  claim if orders_edges { fails == has_repeat(edges, edge_before) }
+  claim if orders_edges and fails DuplicateEdge { id } { is_lowest_repeat(id, edges, edge_before) }
+  claim if orders_both and succeeds { result.is_of(edges, nodes) }
+  claim if succeeds { identical(result.nodes.before, node_before) }
+  claim if succeeds { identical(result.edges.before, edge_before) }
+  claim if orders_both { numbering.refuse_order never called }
+  claim never panics except [numbering.refuse_order]
+  claim terminates
+
   (edge_numbering, edge_numbers) = numbering.number(edges.map(edge => edge.id), edge_before)
+  proof if is_order(edge_ids(edges), edge_numbering.before) {
+    repeats_agree(edges, edge_numbering, edge_numbers)
+  }
+
   if edge_numbering.first_repeat(edge_numbers) is some(id) { fail DuplicateEdge { id } }
+  proof pigeonhole_in_range(edge_numbers, number => number, 0, edge_numbering.ids.size)
 
   var mentions = copy nodes
-  for edge in edges {
+  for done, edge in edges {
+    invariant identical(mentions, node_ids(edges[..done], nodes))
+
     mentions.push(edge.a)
     mentions.push(edge.b)
   }
@@ -78,6 +116,12 @@ pub fn analyze_by<NodeId: Copy + Owned, EdgeId: Copy + Owned>(
   end_numbers = node_numbers[nodes.size..]
   var ends = List.filled(edges.size, numbered.Ends { a: 0, b: 0 })
   for index, number in edge_numbers {
+    invariant ends.size == edges.size
+    invariant every earlier in 0..index {
+      ends[edge_numbers[earlier]].a == end_numbers[2 * earlier]
+        and ends[edge_numbers[earlier]].b == end_numbers[2 * earlier + 1]
+    }
+
     ends[number] = numbered.Ends { a: end_numbers[2 * index], b: end_numbers[2 * index + 1] }
   }
 

@@ -22,6 +22,9 @@ pub type Analysis { graph: Graph, forest: Forest, chains: Chains, is_cut: List<B
   claim @forest.has_lowest_roots()
   claim @chains.are_cuts(@forest, @is_cut)
 
+// The graph that was analyzed, for the claims of bridges.stet.
+internal spec fn Analysis.subject(self) -> Graph { @graph }
+
 // The nodes are those below `node_count`, and an edge's number is its index in `edges`.
 pub fn analyze(node_count: Size, take edges: List<Ends>) -> Analysis {
   require every ends in edges { ends.a < node_count and ends.b < node_count }

@@ -22,6 +22,7 @@ pub fn number<Id: Copy + Owned>(
     result.0.is_of(ids) and every index, id in ids { result.0.is_number_of(result.1[index], id) }
   }
 
+  claim if is_order(ids, before) { refuse_order never called }
   claim never panics except [refuse_order]
   claim terminates
 
@@ -85,9 +86,39 @@ pub fn Numbering.ids_of(self, numbers: [Size]) -> List<Id> { numbers.map(number 
 
 // Returns the lowest id whose number is in a list more than once.
 pub fn Numbering.first_repeat(self, numbers: [Size]) -> Id? {
+  proved require every number in numbers { number < @ids.size }
+  claim if result is some(id) {
+    any number in 0..@ids.size {
+      identical(id, @ids[number])
+        and is_repeated(numbers, number)
+        and every lower in 0..number { not is_repeated(numbers, lower) }
+    }
+  } else {
+    numbers.all_distinct(number => number)
+  }
+
+  claim never panics
+
   var counts = List.filled(@ids.size, 0)
-  for number in numbers { counts[number] += 1 }
+  for done, number in numbers {
+    invariant counts.size == @ids.size
+    invariant every each, count in counts {
+      0 <= count <= done
+        and (count > 0) == (any i in 0..done { numbers[i] == each })
+        and (count > 1) == is_repeated(numbers[..done], each)
+    }
+
+    counts[number] += 1
+  }
+
+  prove every number in numbers { is_repeated(numbers, number) == (counts[number] > 1) }
   @ids[try counts.find_where(count => count > 1)]
+}
+
+pub spec fn is_repeated(numbers: [Size], number: Int) -> Bool {
+  any i, each in numbers {
+    each == number and any earlier in 0..i { numbers[earlier] == number }
+  }
 }
 
 // Whether a comparison is a consistent order of some ids, as a sort needs.

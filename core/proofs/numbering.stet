@@ -109,3 +109,18 @@ proof fn next_mention<Id: Copy + Owned>(
     prove every earlier in 0..sorted[done].index { not is_same(given[earlier], id, before) }
   }
 }
+
+// Two of the given ids compare as their numbers do.
+pub proof fn numbers_compare<Id: Copy + Owned>(
+  ranks: Numbering<Id>,
+  given: [Id],
+  i: Int,
+  j: Int,
+  a: Int,
+  b: Int,
+) {
+  require is_order(given, ranks.before) and ranks.is_of(given)
+  require 0 <= i < given.size and ranks.is_number_of(a, given[i])
+  require 0 <= j < given.size and ranks.is_number_of(b, given[j])
+  claim ranks.before(given[i], given[j]) == (a < b)
+}

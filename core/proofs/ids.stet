@@ -1,0 +1,30 @@
+// Why what's true of the numbers is true of the ids.
+
+part of bridges
+
+proof fn repeats_agree<NodeId: Copy + Owned, EdgeId: Copy + Owned>(
+  edges: [Edge<NodeId, EdgeId>],
+  ranks: Numbering<EdgeId>,
+  numbers: [Size],
+) {
+  require is_order(edge_ids(edges), ranks.before) and ranks.is_of(edge_ids(edges))
+  require numbers.size == edges.size
+    and every i, edge in edges { ranks.is_number_of(numbers[i], edge.id) }
+  claim has_repeat(edges, ranks.before) != numbers.all_distinct(number => number)
+  claim every number, id in ranks.ids {
+    if numbering.is_repeated(numbers, number)
+        and every lower in 0..number { not numbering.is_repeated(numbers, lower) } {
+      is_lowest_repeat(id, edges, ranks.before)
+    }
+  }
+
+  prove every i, edge in edges {
+    every j, other in edges { ranks.before(edge.id, other.id) == (numbers[i] < numbers[j]) }
+  } by {
+    numbering.numbers_compare(ranks, edge_ids(edges), i, j, numbers[i], numbers[j])
+  }
+
+  prove every i, edge in edges {
+    every number, id in ranks.ids { ranks.before(edge.id, id) == (numbers[i] < number) }
+  }
+}
