@@ -11,12 +11,15 @@ part core/id_rules, core/proofs/ids
 import ./core/blocks
 import ./core/graph { Graph }
 import ./core/numbering { Before, Numbering, is_first, is_order, is_same }
+import ./core/reach
 import ./numbered
 
 // An undirected edge. For a self-loop, `a` and `b` are the same node.
 pub data Edge<NodeId: Owned, EdgeId: Owned> { id: EdgeId, a: NodeId, b: NodeId }
 
 pub fn Edge.new(take id: EdgeId, take a: NodeId, take b: NodeId) -> Edge<NodeId, EdgeId> {
+  claim identical(result.id, id) and identical(result.a, a) and identical(result.b, b)
+
   Edge { id, a, b }
 }
 
@@ -130,26 +133,80 @@ pub fn analyze_by<NodeId: Copy + Owned, EdgeId: Copy + Owned>(
 }
 
 // Returns the edges whose loss would leave no way between their ends, in ascending order.
-pub fn Analysis.bridges(self) -> List<EdgeId> { @edges.ids_of(@by_number.bridges()) }
+pub fn Analysis.bridges(self) -> List<EdgeId> {
+  claim @edges.are_ids_of(result, @by_number.bridges())
+  claim never panics
+  claim terminates
+
+  @edges.ids_of(@by_number.bridges())
+}
 
 // Returns the nodes whose loss would part two others that are connected, in ascending order.
-pub fn Analysis.cut_nodes(self) -> List<NodeId> { @nodes.ids_of(@by_number.cut_nodes()) }
+pub fn Analysis.cut_nodes(self) -> List<NodeId> {
+  claim @nodes.are_ids_of(result, @by_number.cut_nodes())
+  claim never panics
+  claim terminates
+
+  @nodes.ids_of(@by_number.cut_nodes())
+}
 
 pub fn Analysis.is_bridge(self, edge: EdgeId) -> Bool fails UnknownEdge<EdgeId> {
+  claim if @edges.can_place(edge) {
+    succeeds == @edges.knows(edge) and every number in 0..@edges.ids.size {
+      if @edges.is_number_of(number, edge) {
+        succeeds and result == reach.is_bridge(@graph(), number)
+      }
+    }
+  }
+
+  claim if fails UnknownEdge { id } { identical(id, edge) }
+  claim never panics
+  claim terminates
+
   @by_number.is_bridge(@edge_number(edge))
 }
 
 pub fn Analysis.is_cut_node(self, node: NodeId) -> Bool fails UnknownNode<NodeId> {
+  claim if @nodes.can_place(node) {
+    succeeds == @nodes.knows(node) and every number in 0..@nodes.ids.size {
+      if @nodes.is_number_of(number, node) {
+        succeeds and result == reach.is_cut_node(@graph(), number)
+      }
+    }
+  }
+
+  claim if fails UnknownNode { id } { identical(id, node) }
+  claim never panics
+  claim terminates
+
   @by_number.is_cut_node(@node_number(node))
 }
 
 // Returns the nodes of each connected component. The components are in order of their lowest nodes.
-pub fn Analysis.components(self) -> List<List<NodeId>> { @named(@by_number.components()) }
+pub fn Analysis.components(self) -> List<List<NodeId>> {
+  claim @names_pieces(result, @by_number.components())
+  claim never panics
+  claim terminates
+
+  @named(@by_number.components())
+}
 
 // Returns what would be left of an edge's component without it: two pieces for a bridge, or else
 // one. After a binary search for the id, the time is in proportion to the number of nodes in them.
 pub fn Analysis.pieces_without_edge(self, edge: EdgeId) -> List<List<NodeId>>
     fails UnknownEdge<EdgeId> {
+  claim if @edges.can_place(edge) {
+    succeeds == @edges.knows(edge) and every number in 0..@edges.ids.size {
+      if @edges.is_number_of(number, edge) {
+        succeeds and @names_pieces(result, @by_number.pieces_without_edge(number))
+      }
+    }
+  }
+
+  claim if fails UnknownEdge { id } { identical(id, edge) }
+  claim never panics
+  claim terminates
+
   @named(@by_number.pieces_without_edge(@edge_number(edge)))
 }
 
@@ -157,21 +214,39 @@ pub fn Analysis.pieces_without_edge(self, edge: EdgeId) -> List<List<NodeId>>
 // for a node that's alone, or else one. It costs what `pieces_without_edge` does.
 pub fn Analysis.pieces_without_node(self, node: NodeId) -> List<List<NodeId>>
     fails UnknownNode<NodeId> {
+  claim if @nodes.can_place(node) {
+    succeeds == @nodes.knows(node) and every number in 0..@nodes.ids.size {
+      if @nodes.is_number_of(number, node) {
+        succeeds and @names_pieces(result, @by_number.pieces_without_node(number))
+      }
+    }
+  }
+
+  claim if fails UnknownNode { id } { identical(id, node) }
+  claim never panics
+  claim terminates
+
   @named(@by_number.pieces_without_node(@node_number(node)))
 }
 
 // Builds the tree of blocks and cut nodes for each component, in the same order as `components`.
 pub fn Analysis.block_trees(self) -> List<BlockTree<NodeId, EdgeId>> {
-  @by_number.block_trees().map(tree => BlockTree {
-    blocks: tree.blocks.map(block => @named_block(block)),
-    cut_nodes: @nodes.ids_of(tree.cut_nodes),
-    links: tree.links,
-  })
+  claim @names_trees(result, @by_number.block_trees())
+  claim never panics
+  claim terminates
+
+  trees = @by_number.block_trees()
+  prove every tree in trees { @can_name_tree(tree) }
+  trees.map(tree => @named_tree(tree))
 }
 
 // Builds the blocks of all the components, in the order that `block_trees` has them.
 pub fn Analysis.blocks(self) -> List<Block<NodeId, EdgeId>> {
-  @by_number.blocks().map(block => @named_block(block))
+  claim @names_blocks(result, @by_number.blocks())
+  claim never panics
+  claim terminates
+
+  @named_blocks(@by_number.blocks())
 }
 
 fn Analysis.node_number(self, id: NodeId) -> Size { @nodes.find(id) else fail UnknownNode { id } }
@@ -179,9 +254,32 @@ fn Analysis.node_number(self, id: NodeId) -> Size { @nodes.find(id) else fail Un
 fn Analysis.edge_number(self, id: EdgeId) -> Size { @edges.find(id) else fail UnknownEdge { id } }
 
 fn Analysis.named(self, pieces: [List<Size>]) -> List<List<NodeId>> {
+  proved require every piece in pieces { @nodes.has_all(piece) }
+  claim @names_pieces(result, pieces)
+  claim never panics
+
   pieces.map(piece => @nodes.ids_of(piece))
 }
 
-fn Analysis.named_block(self, block: numbered.Block) -> Block<NodeId, EdgeId> {
-  Block { nodes: @nodes.ids_of(block.nodes), edges: @edges.ids_of(block.edges) }
+fn Analysis.named_blocks(self, blocks: [numbered.Block]) -> List<Block<NodeId, EdgeId>> {
+  proved require @can_name_blocks(blocks)
+  claim @names_blocks(result, blocks)
+  claim never panics
+
+  blocks.map(block => Block {
+    nodes: @nodes.ids_of(block.nodes),
+    edges: @edges.ids_of(block.edges),
+  })
+}
+
+fn Analysis.named_tree(self, tree: numbered.BlockTree) -> BlockTree<NodeId, EdgeId> {
+  proved require @can_name_tree(tree)
+  claim @names_tree(result, tree)
+  claim never panics
+
+  BlockTree {
+    blocks: @named_blocks(tree.blocks),
+    cut_nodes: @nodes.ids_of(tree.cut_nodes),
+    links: tree.links,
+  }
 }

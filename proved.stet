@@ -13,3 +13,10 @@ pub fn analyze_by_any_comparison(
 ) -> Analysis<Int, Int> {
   bridges.analyze_by(edges, node_before, edge_before, nodes)
 }
+
+pub fn ask_everything(analysis: Analysis<Int, Int>, id: Int) {
+  _ = (analysis.bridges(), analysis.cut_nodes(), analysis.components())
+  _ = (analysis.blocks(), analysis.block_trees())
+  _ = (analysis.is_bridge(id), analysis.pieces_without_edge(id))
+  _ = (analysis.is_cut_node(id), analysis.pieces_without_node(id))
+}

@@ -16,6 +16,41 @@ pub spec fn Analysis.is_of(self, edges: [Edge<NodeId, EdgeId>], nodes: [NodeId])
 
 spec fn Analysis.graph(self) -> Graph { @by_number.subject() }
 
+// Whether some pieces are the numbered ones, with ids in place of the numbers.
+spec fn Analysis.names_pieces(self, pieces: [List<NodeId>], by_number: [List<Size>]) -> Bool {
+  pieces.size == by_number.size
+    and every i, piece in pieces { @nodes.are_ids_of(piece, by_number[i]) }
+}
+
+spec fn Analysis.names_blocks(
+  self,
+  blocks: [Block<NodeId, EdgeId>],
+  by_number: [numbered.Block],
+) -> Bool {
+  blocks.size == by_number.size and every i, block in blocks {
+    @nodes.are_ids_of(block.nodes, by_number[i].nodes)
+      and @edges.are_ids_of(block.edges, by_number[i].edges)
+  }
+}
+
+spec fn Analysis.names_trees(
+  self,
+  trees: [BlockTree<NodeId, EdgeId>],
+  by_number: [numbered.BlockTree],
+) -> Bool {
+  trees.size == by_number.size and every i, tree in trees { @names_tree(tree, by_number[i]) }
+}
+
+spec fn Analysis.names_tree(
+  self,
+  tree: BlockTree<NodeId, EdgeId>,
+  by_number: numbered.BlockTree,
+) -> Bool {
+  @names_blocks(tree.blocks, by_number.blocks)
+    and @nodes.are_ids_of(tree.cut_nodes, by_number.cut_nodes)
+    and tree.links == by_number.links
+}
+
 // The node ids in the order that they count as given: `nodes`, and then each edge's `a` and `b`.
 pub spec fn node_ids<NodeId: Copy + Owned, EdgeId: Copy + Owned>(
   edges: [Edge<NodeId, EdgeId>],

@@ -82,11 +82,17 @@ pub fn Numbering.find(self, id: Id) -> Size? {
   if at < @ids.size and not @before(id, @ids[at]) { at } else { none }
 }
 
-pub fn Numbering.ids_of(self, numbers: [Size]) -> List<Id> { numbers.map(number => @ids[number]) }
+pub fn Numbering.ids_of(self, numbers: [Size]) -> List<Id> {
+  proved require @has_all(numbers)
+  claim @are_ids_of(result, numbers)
+  claim never panics
+
+  numbers.map(number => @ids[number])
+}
 
 // Returns the lowest id whose number is in a list more than once.
 pub fn Numbering.first_repeat(self, numbers: [Size]) -> Id? {
-  proved require every number in numbers { number < @ids.size }
+  proved require @has_all(numbers)
   claim if result is some(id) {
     any number in 0..@ids.size {
       identical(id, @ids[number])
@@ -146,6 +152,20 @@ pub spec fn Numbering.is_of(self, given: [Id]) -> Bool {
 
 pub spec fn Numbering.is_number_of(self, number: Int, id: Id) -> Bool {
   0 <= number < @ids.size and is_same(@ids[number], id, @before)
+}
+
+pub spec fn Numbering.knows(self, id: Id) -> Bool {
+  any number in 0..@ids.size { @is_number_of(number, id) }
+}
+
+pub spec fn Numbering.has_all(self, numbers: [Size]) -> Bool {
+  every number in numbers { number < @ids.size }
+}
+
+// Whether a list has the id of each number, in the same order.
+pub spec fn Numbering.are_ids_of(self, ids: [Id], numbers: [Size]) -> Bool {
+  ids.size == numbers.size
+    and every i, number in numbers { number < @ids.size and identical(ids[i], @ids[number]) }
 }
 
 pub spec fn Numbering.is_ascending(self) -> Bool {
