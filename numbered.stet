@@ -4,6 +4,7 @@
 
 pub module
 
+import cost
 import ./core/blocks
 import ./core/chains { Chains }
 import ./core/forest { Forest }
@@ -47,6 +48,7 @@ pub fn Analysis.is_bridge(self, edge: Size) -> Bool {
     separation.bridge_test(@graph, @forest, @chains, edge)
   }
 
+  claim cost.steps() <= 1
   claim never panics
   claim terminates
 
@@ -60,6 +62,7 @@ pub fn Analysis.is_cut_node(self, node: Size) -> Bool {
     separation.cut_test(@graph, @forest, @chains, node)
   }
 
+  claim cost.steps() <= 1
   claim never panics
   claim terminates
 
@@ -138,6 +141,7 @@ pub fn Analysis.blocks(self) -> List<Block> {
 pub fn Analysis.pieces_without_edge(self, edge: Size) -> List<List<Size>> {
   require edge < @graph.edges.size
   claim reach.are_pieces(@graph, :edge(edge), @graph.edges[edge].a, result)
+  claim cost.steps() <= 2 * reach.node_total(result) + 4
   claim never panics
   claim terminates
 
@@ -149,6 +153,7 @@ pub fn Analysis.pieces_without_edge(self, edge: Size) -> List<List<Size>> {
 pub fn Analysis.pieces_without_node(self, node: Size) -> List<List<Size>> {
   require node < @graph.node_count
   claim reach.are_pieces(@graph, :node(node), node, result)
+  claim cost.steps() <= 8 * reach.node_total(result) + 8
   claim never panics
   claim terminates
 

@@ -3,10 +3,11 @@
 
 part proofs/pieces
 
+import cost
 import ./chains { Chains }
 import ./forest { Forest }
 import ./graph { Graph }
-import ./reach { Loss, are_pieces, connects, is_piece }
+import ./reach { Loss, are_pieces, connects, is_piece, node_total }
 import ./separation { belongs, is_analyzed, is_sealed }
 
 // Returns the pieces that there are with no loss, which are the trees. `graph` and `chains` are
@@ -37,6 +38,7 @@ pub fn components(graph: Graph, forest: Forest, chains: Chains) -> List<List<Siz
 pub fn without_edge(graph: Graph, forest: Forest, chains: Chains, edge: Size) -> List<List<Size>> {
   proved require is_analyzed(graph, forest, chains) and edge < graph.edges.size
   claim are_pieces(graph, :edge(edge), graph.edges[edge].a, result)
+  claim cost.steps() <= 2 * node_total(result) + 4
 
   below = forest.lower_end(graph.edges[edge])
   visit = forest.visits[below]
@@ -63,6 +65,7 @@ pub fn without_edge(graph: Graph, forest: Forest, chains: Chains, edge: Size) ->
 pub fn without_node(graph: Graph, forest: Forest, chains: Chains, node: Size) -> List<List<Size>> {
   proved require is_analyzed(graph, forest, chains) and node < graph.node_count
   claim are_pieces(graph, :node(node), node, result)
+  claim cost.steps() <= 8 * node_total(result) + 8
 
   lost = forest.positions[node]
   visit = forest.visits[lost]
@@ -81,6 +84,11 @@ pub fn without_node(graph: Graph, forest: Forest, chains: Chains, node: Size) ->
     invariant every at in lost + 1..child {
       rest.has(forest.nodes[at]) or any piece in pieces { piece.has(forest.nodes[at]) }
     }
+
+    invariant rest.size + node_total(pieces) == child - visit.root - 1
+      and pieces.size <= node_total(pieces)
+    invariant lost != visit.root or rest.size == 0
+    invariant cost.steps() <= 4 * (child - visit.root)
 
     proof child_subtree(graph, forest, chains, lost, child)
     if chains.hangs_from_parent(forest, child) {
