@@ -30,6 +30,7 @@ internal spec fn Analysis.subject(self) -> Graph { @graph }
 pub fn analyze(node_count: Size, take edges: List<Ends>) -> Analysis {
   require every ends in edges { ends.a < node_count and ends.b < node_count }
   claim result.graph.node_count == node_count and result.graph.edges == old edges
+  claim cost.steps() <= 50 * result.graph.size()
   claim never panics
   claim terminates
 
@@ -72,6 +73,7 @@ pub fn Analysis.is_cut_node(self, node: Size) -> Bool {
 // Returns the bridges in ascending order.
 pub fn Analysis.bridges(self) -> List<Size> {
   claim result == range_list(0, @graph.edges.size).filter(edge => reach.is_bridge(@graph, edge))
+  claim cost.steps() <= 4 * @graph.size()
   claim never panics
   claim terminates
 
@@ -86,6 +88,7 @@ pub fn Analysis.bridges(self) -> List<Size> {
 // Returns the cut nodes in ascending order.
 pub fn Analysis.cut_nodes(self) -> List<Size> {
   claim result == range_list(0, @graph.node_count).filter(node => reach.is_cut_node(@graph, node))
+  claim cost.steps() <= 4 * @graph.size()
   claim never panics
   claim terminates
 
