@@ -103,6 +103,7 @@ pub fn Analysis.cut_nodes(self) -> List<Size> {
 // Returns the nodes of each connected component. The components are in order of their lowest nodes.
 pub fn Analysis.components(self) -> List<List<Size>> {
   claim reach.are_components(@graph, result) and reach.go_by_lowest(result)
+  claim cost.steps() <= 4 * @graph.size()
   claim never panics
   claim terminates
 
@@ -113,6 +114,8 @@ pub fn Analysis.components(self) -> List<List<Size>> {
 pub fn Analysis.block_trees(self) -> List<BlockTree> {
   claim blocks.have_the_right_edges(@graph, result)
   claim blocks.are_block_trees(@graph, result) and blocks.go_by_lowest(@graph, result)
+  claim result.size <= @graph.node_count and blocks.block_total(result) <= @graph.node_count
+  claim cost.steps() <= 10 * @graph.size()
   claim never panics
   claim terminates
 
@@ -123,6 +126,7 @@ pub fn Analysis.block_trees(self) -> List<BlockTree> {
 pub fn Analysis.blocks(self) -> List<Block> {
   claim blocks.are_all_blocks(@graph, result)
   claim result == @block_trees().flat_map(tree => tree.blocks)
+  claim cost.steps() <= 20 * @graph.size()
   claim never panics
   claim terminates
 
@@ -131,6 +135,7 @@ pub fn Analysis.blocks(self) -> List<Block> {
   var all = List<Block>()
   for done, tree in take trees {
     invariant all == built[..done].flat_map(each => each.blocks)
+    invariant cost.steps() <= 10 * @graph.size() + 2 * done + 8 * blocks.block_total(built[..done])
 
     all.append(tree.blocks)
   }

@@ -5,6 +5,7 @@
 
 part block_rules, proofs/blocks, proofs/homes, proofs/links, proofs/members, proofs/trees
 
+import cost
 import ./chains { Chains }
 import ./forest { Forest }
 import ./graph { Graph }
@@ -40,6 +41,8 @@ pub fn trees(graph: Graph, forest: Forest, chains: Chains) -> List<BlockTree<Siz
   proved require forest.has_lowest_roots()
   claim have_the_right_edges(graph, result)
   claim are_block_trees(graph, result) and go_by_lowest(graph, result)
+  claim result.size <= graph.node_count and block_total(result) <= graph.node_count
+  claim cost.steps() <= 10 * graph.size()
   claim never panics
   claim terminates
 
@@ -56,11 +59,14 @@ pub fn trees(graph: Graph, forest: Forest, chains: Chains) -> List<BlockTree<Siz
 fn Builder.new(graph: Graph, forest: Forest, chains: Chains) -> Builder {
   proved require is_analyzed(graph, forest, chains)
   claim result.is_laid_out(forest, chains) and result.is_blank()
+  claim result.trees.size <= graph.node_count and block_total(result.trees) <= graph.node_count
+  claim cost.steps() <= 4 * graph.node_count + 1
   claim never panics
 
   var builder = Builder { trees: [], homes: [] }
   for at in 0..graph.node_count {
     invariant builder.homes.size == at and builder.is_blank()
+    invariant builder.trees.size <= at and block_total(builder.trees) <= at
     invariant builder.has_room() and builder.is_all_used()
     invariant are_homes(forest, chains, builder.homes)
     invariant at == 0 or builder.homes[at - 1].tree == builder.trees.size - 1
@@ -95,6 +101,8 @@ fn Builder.add_nodes(edit self, graph: Graph, forest: Forest, chains: Chains) {
   proved require @is_laid_out(forest, chains) and @is_blank()
   claim @is_laid_out(forest, chains) and @has_edges_before(graph, forest, 0)
   claim @has_nodes_before(forest, graph.node_count) and @has_cuts_before(forest, graph.node_count)
+  claim @trees.size == old @trees.size and block_total(@trees) == block_total(old @trees)
+  claim cost.steps() <= 3 * graph.node_count + 1
   claim never panics
   claim terminates
 
@@ -102,6 +110,10 @@ fn Builder.add_nodes(edit self, graph: Graph, forest: Forest, chains: Chains) {
     invariant @homes == old @homes and @trees.size == old @trees.size
     invariant every i, tree in @trees { has_same_edges(tree, (old @trees)[i]) }
     invariant @has_nodes_before(forest, node) and @has_cuts_before(forest, node)
+    invariant block_total(@trees) == block_total(old @trees)
+    invariant cost.steps() <= 2 * node + children_below(forest, node)
+
+    proof one_more_parent(graph, forest, node, graph.node_count)
 
     index = @homes[forest.positions[node]].tree
     spec before = @trees[index]
@@ -132,6 +144,7 @@ fn add_node(
   claim has_same_edges(tree, old tree)
   claim has_node_added(forest, homes, node, graph.node_count, tree, old tree)
   claim has_links_added(forest, homes, node, graph.node_count, tree, old tree)
+  claim cost.steps() <= 1 + children(forest, forest.positions[node], graph.node_count)
   claim never panics
   claim terminates
 
@@ -147,6 +160,7 @@ fn add_node(
     invariant has_same_edges(tree, old tree)
     invariant has_node_added(forest, homes, node, child, tree, old tree)
     invariant has_links_added(forest, homes, node, child, tree, old tree)
+    invariant cost.steps() <= children(forest, at, child)
 
     prove if homes[child] != home { opener(homes, home.tree, homes[child].block) == child }
 
@@ -173,12 +187,15 @@ fn Builder.add_edges(edit self, graph: Graph, forest: Forest, chains: Chains) {
     and @has_cuts_before(forest, graph.node_count)
   claim @is_laid_out(forest, chains) and @has_edges_before(graph, forest, graph.edges.size)
   claim @has_nodes_before(forest, graph.node_count) and @has_cuts_before(forest, graph.node_count)
+  claim @trees.size == old @trees.size and block_total(@trees) == block_total(old @trees)
+  claim cost.steps() <= 2 * graph.edges.size + 1
   claim never panics
 
   for edge, ends in graph.edges {
     invariant @homes == old @homes and @trees.size == old @trees.size
     invariant every i, tree in @trees { has_same_nodes(tree, (old @trees)[i]) }
     invariant @has_edges_before(graph, forest, edge)
+    invariant block_total(@trees) == block_total(old @trees)
 
     if ends.a == ends.b { continue }
     home = @homes[forest.lower_end(ends)]

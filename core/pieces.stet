@@ -16,6 +16,7 @@ pub fn components(graph: Graph, forest: Forest, chains: Chains) -> List<List<Siz
   proved require is_analyzed(graph, forest, chains)
   proved require forest.has_lowest_roots()
   claim reach.are_components(graph, result) and reach.go_by_lowest(result)
+  claim cost.steps() <= 4 * graph.node_count + 1
 
   var pieces = List<List<Size>>()
   for at, visit in forest.visits {
@@ -24,6 +25,9 @@ pub fn components(graph: Graph, forest: Forest, chains: Chains) -> List<List<Siz
     invariant every node, position in forest.positions {
       forest.visits[position].root >= at or any piece in pieces { piece.has(node) }
     }
+
+    invariant cost.steps()
+      <= at + 3 * if at == 0 { 0 } else { forest.visits[forest.visits[at - 1].root].end }
 
     if at == visit.root { pieces.push(copy forest.subtree(at)) }
   }

@@ -117,3 +117,21 @@ proof fn same_home(graph: Graph, forest: Forest, chains: Chains, homes: [Home], 
     same_home(graph, forest, chains, homes, a, forest.visits[b].parent)
   }
 }
+
+// The number of a position's children that come before `limit`. A root counts as its own child.
+spec fn children(forest: Forest, at: Int, limit: Int) -> Int {
+  require 0 <= limit <= forest.visits.size
+
+  forest.visits[..limit].count(visit => visit.parent == at)
+}
+
+// The number of children that the nodes below `limit` have between them.
+spec fn children_below(forest: Forest, limit: Int) -> Int {
+  forest.visits.count(visit => (forest.nodes.get(visit.parent) else limit) < limit)
+}
+
+proof fn one_more_parent(graph: Graph, forest: Forest, node: Int, count: Int) {
+  require forest.is_search_of(graph) and 0 <= node < graph.node_count and count == graph.node_count
+  claim children_below(forest, node + 1)
+    == children_below(forest, node) + children(forest, forest.positions[node], count)
+}
