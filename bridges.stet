@@ -6,9 +6,10 @@
 
 pub module
 
-part core/id_rules, core/proofs/ids
+part core/id_rules, core/proofs/ids, core/proofs/order
 
 import ./core/blocks
+import ./core/flips
 import ./core/graph { Graph }
 import ./core/numbering { Before, Numbering, is_first, is_order, is_same }
 import ./core/reach

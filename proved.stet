@@ -20,3 +20,29 @@ pub fn ask_everything(analysis: Analysis<Int, Int>, id: Int) {
   _ = (analysis.is_bridge(id), analysis.pieces_without_edge(id))
   _ = (analysis.is_cut_node(id), analysis.pieces_without_node(id))
 }
+
+// Two listings of the same graph have the same bridges, cut nodes and blocks.
+pub fn analyze_twice(
+  edges: [Edge<Int, Int>],
+  nodes: [Int],
+  other_edges: [Edge<Int, Int>],
+  other_nodes: [Int],
+) -> (Analysis<Int, Int>, Analysis<Int, Int>) {
+  spec is_same_graph = bridges.is_within(edges, nodes, other_edges, other_nodes)
+    and bridges.is_within(other_edges, other_nodes, edges, nodes)
+  claim if is_same_graph and succeeds {
+    result.0.bridges() == result.1.bridges()
+      and result.0.cut_nodes() == result.1.cut_nodes()
+      and every block in result.0.blocks() { result.1.blocks().has(block) }
+  }
+
+  one = bridges.analyze(edges, nodes)
+  two = bridges.analyze(other_edges, other_nodes)
+  proof if is_same_graph {
+    bridges.order_is_ignored(one, edges, nodes, two, other_edges, other_nodes)
+    bridges.same_weak_points(one, two)
+    bridges.same_blocks(one, two)
+  }
+
+  (one, two)
+}

@@ -1,0 +1,149 @@
+// Why the order of the input changes no bridge, cut node or block. The ids get the same numbers, so
+// the numbered graphs differ only in which way round their edges are.
+
+part of bridges
+
+// Whether all the nodes and edges of one listing are in another, with each edge either way round.
+internal spec fn is_within(
+  edges: [Edge<Int, Int>],
+  nodes: [Int],
+  other_edges: [Edge<Int, Int>],
+  other_nodes: [Int],
+) -> Bool {
+  (every node in nodes { other_nodes.has(node) }) and every edge in edges {
+    any other in other_edges {
+      other.id == edge.id
+        and ((other.a == edge.a and other.b == edge.b) or (other.a == edge.b and other.b == edge.a))
+    }
+  }
+}
+
+spec fn goes_by_less(ranks: Numbering<Int>) -> Bool {
+  every a: Int {
+    every b: Int { ranks.before(a, b) == (a < b) }
+  }
+}
+
+spec fn Analysis.is_like(self, other: Analysis<NodeId, EdgeId>) -> Bool {
+  identical(@nodes.ids, other.nodes.ids)
+    and identical(@edges.ids, other.edges.ids)
+    and flips.are_flips(@graph(), other.graph())
+}
+
+internal proof fn order_is_ignored(
+  one: Analysis<Int, Int>,
+  edges: [Edge<Int, Int>],
+  nodes: [Int],
+  two: Analysis<Int, Int>,
+  other_edges: [Edge<Int, Int>],
+  other_nodes: [Int],
+) {
+  require one.is_of(edges, nodes) and goes_by_less(one.nodes) and goes_by_less(one.edges)
+  require two.is_of(other_edges, other_nodes)
+    and goes_by_less(two.nodes)
+    and goes_by_less(two.edges)
+  require is_within(edges, nodes, other_edges, other_nodes)
+    and is_within(other_edges, other_nodes, edges, nodes)
+  claim one.is_like(two)
+
+  same_mentions(edges, nodes, other_edges, other_nodes)
+  same_mentions(other_edges, other_nodes, edges, nodes)
+  same_ids(one.nodes, node_ids(edges, nodes), two.nodes, node_ids(other_edges, other_nodes))
+  same_ids(one.edges, edge_ids(edges), two.edges, edge_ids(other_edges))
+  prove every id in one.edges.ids {
+    any edge in edges { edge.id == id }
+  }
+
+  prove every edge in edges {
+    every number, ends in one.graph().edges {
+      if one.edges.ids[number] == edge.id { two.graph().joins(number, ends.a, ends.b) }
+    }
+  } by {
+    prove one.nodes.ids[ends.a] == edge.a and one.nodes.ids[ends.b] == edge.b
+    prove two.edges.is_number_of(number, edge.id)
+  }
+}
+
+proof fn same_mentions(
+  edges: [Edge<Int, Int>],
+  nodes: [Int],
+  other_edges: [Edge<Int, Int>],
+  other_nodes: [Int],
+) {
+  require is_within(edges, nodes, other_edges, other_nodes)
+  claim every id in node_ids(edges, nodes) { node_ids(other_edges, other_nodes).has(id) }
+  claim every id in edge_ids(edges) { edge_ids(other_edges).has(id) }
+
+  mentions(edges, nodes)
+  mentions(other_edges, other_nodes)
+}
+
+proof fn mentions(edges: [Edge<Int, Int>], nodes: [Int]) {
+  claim every id in node_ids(edges, nodes) {
+    nodes.has(id) or any edge in edges { edge.a == id or edge.b == id }
+  }
+
+  claim every id in nodes { node_ids(edges, nodes).has(id) }
+  claim every edge in edges {
+    node_ids(edges, nodes).has(edge.a) and node_ids(edges, nodes).has(edge.b)
+  }
+
+  decreases edges.size
+
+  if edges.size > 0 { mentions(edges[..edges.size - 1], nodes) }
+}
+
+proof fn same_ids(one: Numbering<Int>, given: [Int], two: Numbering<Int>, other_given: [Int]) {
+  require one.is_of(given) and goes_by_less(one) and two.is_of(other_given) and goes_by_less(two)
+  require (every id in given { other_given.has(id) }) and every id in other_given { given.has(id) }
+  claim one.ids == two.ids
+
+  prove (every id in one.ids { two.ids.has(id) }) and every id in two.ids { one.ids.has(id) }
+
+  same_members_sorted(one.ids, two.ids, (a, b) => a < b)
+}
+
+internal proof fn same_weak_points(one: Analysis<Int, Int>, two: Analysis<Int, Int>) {
+  require one.is_like(two)
+  claim one.bridges() == two.bridges() and one.cut_nodes() == two.cut_nodes()
+
+  flips.same_bridges(one.graph(), two.graph())
+  flips.same_cut_nodes(one.graph(), two.graph())
+  prove one.by_number.bridges() == two.by_number.bridges()
+  prove one.by_number.cut_nodes() == two.by_number.cut_nodes()
+}
+
+internal proof fn same_blocks(one: Analysis<Int, Int>, two: Analysis<Int, Int>) {
+  require one.is_like(two)
+  claim every block in one.blocks() { two.blocks().has(block) }
+
+  if one.by_number.blocks() returns blocks and two.by_number.blocks() returns others {
+    prove every block in blocks { others.has(block) } by {
+      flips.same_block(one.graph(), two.graph(), block.nodes, block.edges)
+    }
+
+    same_names(one, blocks, one.blocks(), two, others, two.blocks())
+  }
+}
+
+proof fn same_names(
+  one: Analysis<Int, Int>,
+  by_number: [numbered.Block],
+  blocks: [Block<Int, Int>],
+  two: Analysis<Int, Int>,
+  others_by_number: [numbered.Block],
+  others: [Block<Int, Int>],
+) {
+  require one.nodes.ids == two.nodes.ids and one.edges.ids == two.edges.ids
+  require one.names_blocks(blocks, by_number) and two.names_blocks(others, others_by_number)
+  require every block in by_number { others_by_number.has(block) }
+  claim every block in blocks { others.has(block) }
+
+  prove every i, block in by_number {
+    every j, other in others_by_number {
+      if block == other {
+        blocks[i].nodes == others[j].nodes and blocks[i].edges == others[j].edges
+      }
+    }
+  }
+}
