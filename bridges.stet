@@ -101,10 +101,7 @@ pub fn analyze_by<NodeId: Copy + Owned, EdgeId: Copy + Owned>(
   claim terminates
 
   (edge_numbering, edge_numbers) = numbering.number(edges.map(edge => edge.id), edge_before)
-  proof if is_order(edge_ids(edges), edge_numbering.before) {
-    repeats_agree(edges, edge_numbering, edge_numbers)
-  }
-
+  proof if orders_edges { repeats_agree(edges, edge_numbering, edge_numbers) }
   if edge_numbering.first_repeat(edge_numbers) is some(id) { fail DuplicateEdge { id } }
   proof pigeonhole_in_range(edge_numbers, number => number, 0, edge_numbering.ids.size)
 
@@ -129,7 +126,20 @@ pub fn analyze_by<NodeId: Copy + Owned, EdgeId: Copy + Owned>(
     ends[number] = numbered.Ends { a: end_numbers[2 * index], b: end_numbers[2 * index + 1] }
   }
 
+  // These steps shorten the search, which a user's program repeats for its own types of ids.
+  proof if orders_both {
+    numbering.only_numbers(edge_numbering, edge_ids(edges), edge_numbers)
+    prove every i, edge in edges {
+      node_numbering.is_number_of(ends[edge_numbers[i]].a, edge.a)
+        and node_numbering.is_number_of(ends[edge_numbers[i]].b, edge.b)
+    }
+  }
+
   by_number = numbered.analyze(node_numbering.ids.size, ends)
+  proof if orders_edges {
+    numbering.only_numbers(edge_numbering, edge_ids(edges), edge_numbers)
+  }
+
   Analysis { nodes: node_numbering, edges: edge_numbering, by_number }
 }
 

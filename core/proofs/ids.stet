@@ -10,6 +10,7 @@ spec fn Analysis.can_name_tree(self, tree: numbered.BlockTree) -> Bool {
   @can_name_blocks(tree.blocks) and @nodes.has_all(tree.cut_nodes)
 }
 
+// Two edges have the same id just when they have the same number.
 proof fn repeats_agree<NodeId: Copy + Owned, EdgeId: Copy + Owned>(
   edges: [Edge<NodeId, EdgeId>],
   ranks: Numbering<EdgeId>,
@@ -32,7 +33,45 @@ proof fn repeats_agree<NodeId: Copy + Owned, EdgeId: Copy + Owned>(
     numbering.numbers_compare(ranks, edge_ids(edges), i, j, numbers[i], numbers[j])
   }
 
+  prove every i in 0..edges.size {
+    repeats(edges, i, ranks.before) == any earlier in 0..i { numbers[earlier] == numbers[i] }
+  }
+
+  prove every number, id in ranks.ids {
+    if numbering.is_repeated(numbers, number)
+        and every lower in 0..number { not numbering.is_repeated(numbers, lower) } {
+      is_lowest_repeat(id, edges, ranks.before)
+    }
+  } by {
+    lowest_agrees(edges, ranks, numbers, number)
+  }
+}
+
+proof fn lowest_agrees<NodeId: Copy + Owned, EdgeId: Copy + Owned>(
+  edges: [Edge<NodeId, EdgeId>],
+  ranks: Numbering<EdgeId>,
+  numbers: [Size],
+  number: Size,
+) {
+  require is_order(edge_ids(edges), ranks.before) and ranks.is_of(edge_ids(edges))
+  require numbers.size == edges.size and every i, edge in edges {
+    ranks.is_number_of(numbers[i], edge.id)
+      and repeats(edges, i, ranks.before) == any earlier in 0..i { numbers[earlier] == numbers[i] }
+  }
+
+  require number < ranks.ids.size and numbering.is_repeated(numbers, number)
+  require every lower in 0..number { not numbering.is_repeated(numbers, lower) }
+  claim is_lowest_repeat(ranks.ids[number], edges, ranks.before)
+
+  id = ranks.ids[number]
+  prove any i, edge in edges {
+    repeats(edges, i, ranks.before) and is_same(id, edge.id, ranks.before)
+  }
+
   prove every i, edge in edges {
-    every number, id in ranks.ids { ranks.before(edge.id, id) == (numbers[i] < number) }
+    if repeats(edges, i, ranks.before) { not ranks.before(edge.id, id) }
+  } by {
+    prove numbering.is_repeated(numbers, numbers[i])
+    numbering.compares_by_number(ranks, edge_ids(edges), i, numbers[i], number)
   }
 }

@@ -124,3 +124,30 @@ pub proof fn numbers_compare<Id: Copy + Owned>(
   require 0 <= j < given.size and ranks.is_number_of(b, given[j])
   claim ranks.before(given[i], given[j]) == (a < b)
 }
+
+// So does one of them with an id of the numbering.
+pub proof fn compares_by_number<Id: Copy + Owned>(
+  ranks: Numbering<Id>,
+  given: [Id],
+  i: Int,
+  a: Int,
+  b: Int,
+) {
+  require is_order(given, ranks.before) and ranks.is_of(given)
+  require 0 <= i < given.size and ranks.is_number_of(a, given[i]) and 0 <= b < ranks.ids.size
+  claim ranks.before(given[i], ranks.ids[b]) == (a < b)
+    and ranks.before(ranks.ids[b], given[i]) == (b < a)
+}
+
+// No id has two numbers.
+pub proof fn only_numbers<Id: Copy + Owned>(ranks: Numbering<Id>, given: [Id], numbers: [Size]) {
+  require is_order(given, ranks.before) and ranks.is_of(given)
+  require numbers.size == given.size and every i, id in given { ranks.is_number_of(numbers[i], id) }
+  claim every i, id in given {
+    every number in 0..ranks.ids.size {
+      if ranks.is_number_of(number, id) { number == numbers[i] }
+    }
+  } by {
+    compares_by_number(ranks, given, i, numbers[i], number)
+  }
+}
