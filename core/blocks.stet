@@ -71,7 +71,6 @@ fn Builder.new(graph: Graph, forest: Forest, chains: Chains) -> Builder {
     invariant are_homes(forest, chains, builder.homes)
     invariant at == 0 or builder.homes[at - 1].tree == builder.trees.size - 1
 
-    prove at == forest.visits[at].root or forest.visits[at - 1].root == forest.visits[at].root
     builder.add_home(forest, chains, at)
   }
 
@@ -107,13 +106,8 @@ fn Builder.add_nodes(edit self, graph: Graph, forest: Forest, chains: Chains) {
   claim terminates
 
   for node in 0..graph.node_count {
-    invariant @homes == old @homes and @trees.size == old @trees.size
-    invariant every i, tree in @trees { has_same_edges(tree, (old @trees)[i]) }
     invariant @has_nodes_before(forest, node) and @has_cuts_before(forest, node)
-    invariant block_total(@trees) == block_total(old @trees)
     invariant cost.steps() <= 2 * node + children_below(forest, node)
-
-    proof one_more_parent(graph, forest, node, graph.node_count)
 
     index = @homes[forest.positions[node]].tree
     spec before = @trees[index]
@@ -157,12 +151,9 @@ fn add_node(
   while child < forest.visits[at].end {
     invariant at < child <= forest.visits[at].end
     invariant child == forest.visits[at].end or forest.visits[child].parent == at
-    invariant has_same_edges(tree, old tree)
     invariant has_node_added(forest, homes, node, child, tree, old tree)
     invariant has_links_added(forest, homes, node, child, tree, old tree)
     invariant cost.steps() <= children(forest, at, child)
-
-    prove if homes[child] != home { opener(homes, home.tree, homes[child].block) == child }
 
     block = homes[child].block
     if block != home.block {
@@ -192,10 +183,7 @@ fn Builder.add_edges(edit self, graph: Graph, forest: Forest, chains: Chains) {
   claim never panics
 
   for edge, ends in graph.edges {
-    invariant @homes == old @homes and @trees.size == old @trees.size
-    invariant every i, tree in @trees { has_same_nodes(tree, (old @trees)[i]) }
     invariant @has_edges_before(graph, forest, edge)
-    invariant block_total(@trees) == block_total(old @trees)
 
     if ends.a == ends.b { continue }
     home = @homes[forest.lower_end(ends)]

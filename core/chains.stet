@@ -20,7 +20,10 @@ pub fn Chains.of(graph: Graph, adjacency: Adjacency, forest: Forest) -> Chains {
 
   var chains = Chains { starts: List<Size>.filled_by(graph.node_count, at => at) }
   for start, node in forest.nodes {
+    // The prover can do without this, but its search is far longer.
     invariant chains.is_built_up_to(graph, forest, start)
+
+    // The work is a step for each node, each exit, and each edge that's climbed.
     invariant cost.steps()
       <= 2 * graph.node_count
         + 2

@@ -15,6 +15,7 @@ pub proof fn same_bridges(one: Graph, two: Graph) {
   claim range_list(0, one.edges.size).filter(edge => reach.is_bridge(one, edge))
     == range_list(0, two.edges.size).filter(edge => reach.is_bridge(two, edge))
 
+  // A flipped edge's walk goes the other way.
   prove every edge, ends in one.edges {
     reach.is_bridge(one, edge) == reach.is_bridge(two, edge)
   } by {
@@ -40,6 +41,7 @@ pub proof fn same_cut_nodes(one: Graph, two: Graph) {
   claim range_list(0, one.node_count).filter(node => reach.is_cut_node(one, node))
     == range_list(0, two.node_count).filter(node => reach.is_cut_node(two, node))
 
+  // Both graphs have the same walks, before the loss and after it.
   prove every node in 0..one.node_count {
     every a in 0..one.node_count {
       every b in 0..one.node_count { reach.parts(one, node, a, b) == reach.parts(two, node, a, b) }
@@ -60,6 +62,7 @@ pub proof fn same_block(one: Graph, two: Graph, nodes: [Size], edges: [Size]) {
   require are_flips(one, two) and is_block(one, nodes, edges)
   claim is_block(two, nodes, edges)
 
+  // The same nodes hold together, since each loss leaves the same walks.
   prove every a in 0..one.node_count {
     every b in 0..one.node_count { hold_together(one, a, b) == hold_together(two, a, b) }
   } by {

@@ -34,9 +34,7 @@ pub fn Forest.of(graph: Graph, adjacency: Adjacency) -> Forest {
   var forest = Forest { nodes: [], visits: [], positions }
   var next_exits = List<Size>()
   for node in 0..graph.node_count {
-    invariant every earlier in 0..node { forest.positions[earlier] < graph.node_count }
     invariant forest.has_lowest_roots()
-    invariant forest.is_within_exits(adjacency, next_exits)
     invariant cost.steps() <= 2 * graph.node_count + 2 + node + forest.passes(adjacency, next_exits)
 
     if not forest.has_visited(node) { forest.grow_tree(graph, adjacency, node, edit next_exits) }

@@ -44,9 +44,6 @@ pub fn number<Id: Copy + Owned>(
 
   var distinct = List<Id>()
   for done, mention in take mentions {
-    invariant numbers.size == given.size
-      and distinct.size <= done
-      and (done == 0 or distinct.size > 0)
     invariant every number in numbers { number == 0 or number < distinct.size }
     invariant if is_order(given, before) {
       are_numbered(sorted, done, distinct, numbers, given, before)
@@ -107,7 +104,6 @@ pub fn Numbering.first_repeat(self, numbers: [Size]) -> Id? {
 
   var counts = List.filled(@ids.size, 0)
   for done, number in numbers {
-    invariant counts.size == @ids.size
     invariant every each, count in counts {
       0 <= count <= done
         and (count > 0) == (any i in 0..done { numbers[i] == each })

@@ -20,7 +20,6 @@ pub fn components(graph: Graph, forest: Forest, chains: Chains) -> List<List<Siz
 
   var pieces = List<List<Size>>()
   for at, visit in forest.visits {
-    invariant are_listed(forest, chains, :nothing, pieces)
     invariant every piece in pieces { top_of(forest, piece) < at }
     invariant every node, position in forest.positions {
       forest.visits[position].root >= at or any piece in pieces { piece.has(node) }
@@ -56,9 +55,6 @@ pub fn without_edge(graph: Graph, forest: Forest, chains: Chains, edge: Size) ->
   var rest = copy forest.nodes[visit.root..below]
   rest.extend(forest.nodes[visit.end..forest.visits[visit.root].end])
   pieces: List<List<Size>> = [rest, copy forest.subtree(below)]
-  prove every top in visit.root + 1..forest.visits[visit.root].end {
-    is_sealed(forest, chains, :edge(edge), top) == (top == below)
-  }
 
   proof all_listed(graph, forest, chains, :edge(edge), member, pieces)
   pieces

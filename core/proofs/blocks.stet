@@ -37,13 +37,6 @@ spec fn has_same_edges(tree: BlockTree<Size, Size>, before: BlockTree<Size, Size
     and every i, block in tree.blocks { block.edges == before.blocks[i].edges }
 }
 
-spec fn has_same_nodes(tree: BlockTree<Size, Size>, before: BlockTree<Size, Size>) -> Bool {
-  tree.blocks.size == before.blocks.size
-    and tree.cut_nodes == before.cut_nodes
-    and tree.links == before.links
-    and every i, block in tree.blocks { block.nodes == before.blocks[i].nodes }
-}
-
 proof fn finished(graph: Graph, forest: Forest, chains: Chains, builder: Builder) {
   require is_analyzed(graph, forest, chains) and builder.is_laid_out(forest, chains)
   require builder.has_edges_before(graph, forest, graph.edges.size)

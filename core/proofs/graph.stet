@@ -26,18 +26,5 @@ proof fn counts_exits_below(adjacency: Adjacency, nodes: [Size], limit: Int) {
     == adjacency.starts[limit]
   decreases limit
 
-  if limit > 0 {
-    counts_exits_below(adjacency, nodes, limit - 1)
-    one_more_node(adjacency, nodes, limit - 1)
-  }
-}
-
-proof fn one_more_node(adjacency: Adjacency, nodes: [Size], limit: Size) {
-  require nodes.all_distinct(node => node)
-  claim nodes.sum(node => if node < limit + 1 { adjacency.degree(node) } else { 0 })
-    == nodes.sum(node => if node < limit { adjacency.degree(node) } else { 0 })
-      + if nodes.has(limit) { adjacency.degree(limit) } else { 0 }
-  decreases nodes.size
-
-  if nodes.size > 0 { one_more_node(adjacency, nodes[..nodes.size - 1], limit) }
+  if limit > 0 { counts_exits_below(adjacency, nodes, limit - 1) }
 }

@@ -81,25 +81,6 @@ proof fn laid_out(graph: Graph, forest: Forest, chains: Chains, builder: Builder
   require is_analyzed(graph, forest, chains) and builder.homes.size == graph.node_count
   require are_homes(forest, chains, builder.homes) and builder.has_room() and builder.is_all_used()
   claim builder.is_laid_out(forest, chains)
-
-  prove every i, tree in builder.trees {
-    every j in 0..tree.blocks.size {
-      at = opener(builder.homes, i, j)
-      opens(forest, chains, at) and builder.homes[at].tree == i and builder.homes[at].block == j
-    }
-  } by {
-    first_opens(graph, forest, chains, builder.homes, i, j)
-  }
-}
-
-proof fn first_opens(graph: Graph, forest: Forest, chains: Chains, homes: [Home], i: Int, j: Int) {
-  require is_analyzed(graph, forest, chains) and homes.size == graph.node_count
-  require are_homes(forest, chains, homes) and is_used(homes, i, j)
-
-  spec at = opener(homes, i, j)
-  claim opens(forest, chains, at) and homes[at].tree == i and homes[at].block == j
-
-  unfold opener(homes, i, j)
 }
 
 // Two positions have the same home just when they have the same head.
@@ -109,8 +90,6 @@ proof fn same_home(graph: Graph, forest: Forest, chains: Chains, homes: [Home], 
   claim (homes[a] == homes[b]) == (head(forest, chains, a) == head(forest, chains, b))
   decreases a + b
 
-  separation.starts_in_tree(graph, forest, chains, a)
-  separation.starts_in_tree(graph, forest, chains, b)
   if not opens(forest, chains, a) {
     same_home(graph, forest, chains, homes, forest.visits[a].parent, b)
   } else if not opens(forest, chains, b) {
@@ -128,10 +107,4 @@ spec fn children(forest: Forest, at: Int, limit: Int) -> Int {
 // The number of children that the nodes below `limit` have between them.
 spec fn children_below(forest: Forest, limit: Int) -> Int {
   forest.visits.count(visit => (forest.nodes.get(visit.parent) else limit) < limit)
-}
-
-proof fn one_more_parent(graph: Graph, forest: Forest, node: Int, count: Int) {
-  require forest.is_search_of(graph) and 0 <= node < graph.node_count and count == graph.node_count
-  claim children_below(forest, node + 1)
-    == children_below(forest, node) + children(forest, forest.positions[node], count)
 }

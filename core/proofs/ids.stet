@@ -27,12 +27,14 @@ proof fn repeats_agree<NodeId: Copy + Owned, EdgeId: Copy + Owned>(
     }
   }
 
+  // Ids compare as their numbers do, so a repeat of one is a repeat of the other.
   prove every i, edge in edges {
     every j, other in edges { ranks.before(edge.id, other.id) == (numbers[i] < numbers[j]) }
   } by {
     numbering.numbers_compare(ranks, edge_ids(edges), i, j, numbers[i], numbers[j])
   }
 
+  // That goes for each edge.
   prove every i in 0..edges.size {
     repeats(edges, i, ranks.before) == any earlier in 0..i { numbers[earlier] == numbers[i] }
   }
@@ -64,10 +66,13 @@ proof fn lowest_agrees<NodeId: Copy + Owned, EdgeId: Copy + Owned>(
   claim is_lowest_repeat(ranks.ids[number], edges, ranks.before)
 
   id = ranks.ids[number]
+
+  // It's repeated.
   prove any i, edge in edges {
     repeats(edges, i, ranks.before) and is_same(id, edge.id, ranks.before)
   }
 
+  // No lower id is.
   prove every i, edge in edges {
     if repeats(edges, i, ranks.before) { not ranks.before(edge.id, id) }
   } by {

@@ -67,12 +67,6 @@ proof fn links_stay_right(
   require has_node_added(forest, homes, node, homes.size, tree, before)
   require has_links_added(forest, homes, node, homes.size, tree, before)
   claim has_the_right_links(tree)
-
-  prove every cut_node in 0..before.cut_nodes.size {
-    every j in 0..tree.blocks.size {
-      is_linked(tree.links, cut_node, j) == is_linked(before.links, cut_node, j)
-    }
-  }
 }
 
 // The joints are the cut nodes. A root's first child shares its home, but can only be cut off if
@@ -90,12 +84,7 @@ proof fn joint_is_cut(graph: Graph, forest: Forest, chains: Chains, homes: [Home
       is_joint(forest, homes, at, homes.size)
     }
   } by {
-    if child == visit.root + 1 {
-      separation.starts_in_tree(graph, forest, chains, visit.end)
-      prove forest.visits[visit.end].parent == at and opens(forest, chains, visit.end)
-    } else {
-      prove opens(forest, chains, child)
-    }
+    if child == visit.root + 1 { separation.starts_in_tree(graph, forest, chains, visit.end) }
   }
 }
 

@@ -156,7 +156,6 @@ proof fn members_are_block(
       )
       shared_head(graph, forest, chains, forest.upper_end(ends), forest.lower_end(ends))
       head_is_above(graph, forest, chains, forest.upper_end(ends))
-      head_is_above(graph, forest, chains, forest.lower_end(ends))
     }
   }
 }
@@ -166,6 +165,8 @@ proof fn ends_hold(graph: Graph, edge: Int, a: Int, b: Int) {
   claim hold_together(graph, a, b)
 
   reach.cross(graph, :nothing, edge, a, b)
+
+  // The edge is still there whichever other node is lost.
   prove every node in 0..graph.node_count {
     if node != a and node != b { connects(graph, :node(node), a, b) }
   } by {
@@ -178,6 +179,8 @@ proof fn hold_either_way(graph: Graph, a: Int, b: Int) {
   claim hold_together(graph, b, a)
 
   reach.turn_back(graph, :nothing, a, b)
+
+  // Each walk can be taken backward.
   prove every node in 0..graph.node_count {
     if node != a and node != b { connects(graph, :node(node), b, a) }
   } by {
@@ -194,6 +197,8 @@ proof fn members_hold(graph: Graph, forest: Forest, chains: Chains, top: Int, a:
   head_is_above(graph, forest, chains, a)
   head_is_above(graph, forest, chains, b)
   separation.same_tree(graph, forest, chains, a, b)
+
+  // Both go with the head, so they go together.
   prove every node in 0..graph.node_count {
     if node != forest.nodes[a] and node != forest.nodes[b] {
       connects(graph, :node(node), forest.nodes[a], forest.nodes[b])
@@ -231,8 +236,6 @@ proof fn shared_head(graph: Graph, forest: Forest, chains: Chains, a: Int, b: In
   require hold_together(graph, forest.nodes[a], forest.nodes[b])
   claim is_member(forest, chains, a, head(forest, chains, b))
 
-  prove connects(graph, :nothing, forest.nodes[a], forest.nodes[b])
-
   separation.same_tree(graph, forest, chains, a, b)
   head_is_above(graph, forest, chains, a)
   head_is_above(graph, forest, chains, b)
@@ -264,6 +267,8 @@ proof fn none_to_add(graph: Graph, forest: Forest, chains: Chains, top: Int, at:
   claim is_member(forest, chains, at, top)
 
   parent = forest.visits[top].parent
+
+  // A later position would have both of them as members of its own head.
   if at < top {
     hold_either_way(graph, forest.nodes[top], forest.nodes[at])
     shared_head(graph, forest, chains, at, top)

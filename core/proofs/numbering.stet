@@ -68,8 +68,7 @@ proof fn sorting_ranks<Id: Copy + Owned>(
   claim are_mentions(sorted, given)
   claim if is_order(given, before) { are_ranked(sorted, before) }
 
-  permutation_has_same_items(sorted, unsorted)
-  permutation_distinct(sorted, unsorted, mention => mention.index)
+  // The sort is stable, which is why the first spelling of an id is the one that's kept.
   if is_order(given, before) {
     prove every i, mention in sorted {
       every earlier in 0..i {
@@ -103,6 +102,7 @@ proof fn next_mention<Id: Copy + Owned>(
       and every lower in distinct { before(lower, id) }
   }
 
+  // A higher id is above all the mentions so far, so none that was given earlier ties with it.
   if done == 0 or before(distinct[distinct.size - 1], id) {
     prove every lower in distinct { before(lower, id) }
     prove every i in 0..done { before(sorted[i].id, id) }
@@ -147,7 +147,5 @@ pub proof fn only_numbers<Id: Copy + Owned>(ranks: Numbering<Id>, given: [Id], n
     every number in 0..ranks.ids.size {
       if ranks.is_number_of(number, id) { number == numbers[i] }
     }
-  } by {
-    compares_by_number(ranks, given, i, numbers[i], number)
   }
 }

@@ -73,24 +73,6 @@ proof fn same_mentions(
   require is_within(edges, nodes, other_edges, other_nodes)
   claim every id in node_ids(edges, nodes) { node_ids(other_edges, other_nodes).has(id) }
   claim every id in edge_ids(edges) { edge_ids(other_edges).has(id) }
-
-  mentions(edges, nodes)
-  mentions(other_edges, other_nodes)
-}
-
-proof fn mentions(edges: [Edge<Int, Int>], nodes: [Int]) {
-  claim every id in node_ids(edges, nodes) {
-    nodes.has(id) or any edge in edges { edge.a == id or edge.b == id }
-  }
-
-  claim every id in nodes { node_ids(edges, nodes).has(id) }
-  claim every edge in edges {
-    node_ids(edges, nodes).has(edge.a) and node_ids(edges, nodes).has(edge.b)
-  }
-
-  decreases edges.size
-
-  if edges.size > 0 { mentions(edges[..edges.size - 1], nodes) }
 }
 
 proof fn same_ids(one: Numbering<Int>, given: [Int], two: Numbering<Int>, other_given: [Int]) {
@@ -99,8 +81,6 @@ proof fn same_ids(one: Numbering<Int>, given: [Int], two: Numbering<Int>, other_
   claim one.ids == two.ids
 
   prove (every id in one.ids { two.ids.has(id) }) and every id in two.ids { one.ids.has(id) }
-
-  same_members_sorted(one.ids, two.ids, (a, b) => a < b)
 }
 
 internal proof fn same_weak_points(one: Analysis<Int, Int>, two: Analysis<Int, Int>) {
@@ -138,12 +118,4 @@ proof fn same_names(
   require one.names_blocks(blocks, by_number) and two.names_blocks(others, others_by_number)
   require every block in by_number { others_by_number.has(block) }
   claim every block in blocks { others.has(block) }
-
-  prove every i, block in by_number {
-    every j, other in others_by_number {
-      if block == other {
-        blocks[i].nodes == others[j].nodes and blocks[i].edges == others[j].edges
-      }
-    }
-  }
 }

@@ -150,10 +150,4 @@ proof fn roots_are_lowest(graph: Graph, forest: Forest, chains: Chains, pieces: 
   require is_analyzed(graph, forest, chains) and forest.has_lowest_roots()
   require are_listed(forest, chains, :nothing, pieces)
   claim reach.go_by_lowest(pieces)
-
-  prove every i, piece in pieces {
-    every earlier in 0..i {
-      every node in piece { pieces[earlier][0] < node }
-    }
-  }
 }

@@ -19,7 +19,6 @@ proof fn built_trees(graph: Graph, forest: Forest, chains: Chains, builder: Buil
     built_nodes(graph, forest, chains, builder, i)
   }
 
-  prove every node, at in forest.positions { has_node(builder.trees[builder.homes[at].tree], node) }
   prove every block: Block<Size, Size> {
     if is_block(graph, block.nodes, block.edges) {
       any tree in builder.trees { tree.blocks.has(block) }
@@ -39,11 +38,6 @@ proof fn built_in_order(graph: Graph, forest: Forest, chains: Chains, builder: B
       root = forest.nodes[opener(builder.homes, earlier, 0)]
       has_node(builder.trees[earlier], root) and every node in 0..=root { not has_node(tree, node) }
     }
-  } by {
-    built_nodes(graph, forest, chains, builder, i)
-    built_nodes(graph, forest, chains, builder, earlier)
-    first = opener(builder.homes, earlier, 0)
-    prove forest.visits[first].root == first
   }
 }
 
@@ -155,7 +149,6 @@ proof fn none_left_out(
     opener(builder.homes, home.tree, home.block),
   )
   prove every node in block.nodes { built.nodes.has(node) } by {
-    prove block.nodes.has(forest.nodes[last]) and hold_together(graph, node, forest.nodes[last])
     shared_head(graph, forest, chains, forest.positions[node], last)
   }
 
@@ -176,8 +169,6 @@ proof fn same_block(graph: Graph, a: Block<Size, Size>, b: Block<Size, Size>) {
   require is_block(graph, a.nodes, a.edges) and is_block(graph, b.nodes, b.edges)
   require every node in a.nodes { b.nodes.has(node) }
   claim a == b
-
-  prove every node in b.nodes { a.nodes.has(node) }
 
   same_numbers(a.nodes, b.nodes, graph.node_count)
   same_numbers(a.edges, b.edges, graph.edges.size)
@@ -219,7 +210,6 @@ proof fn flattened_up_to(graph: Graph, trees: [BlockTree<Size, Size>], count: In
   if count > 0 {
     flattened_up_to(graph, trees, count - 1)
     earlier = trees[..count - 1].flat_map(tree => tree.blocks)
-    prove all == earlier + trees[count - 1].blocks
     prove every block in trees[count - 1].blocks { has_node(trees[count - 1], block.nodes[0]) }
     prove every block in earlier { not has_node(trees[count - 1], block.nodes[0]) }
   }
