@@ -14,11 +14,28 @@ pub fn analyze_by_any_comparison(
   bridges.analyze_by(edges, node_before, edge_before, nodes)
 }
 
+// This has each answer proved for such comparisons too.
 pub fn ask_everything(analysis: Analysis<Int, Int>, id: Int) {
   _ = (analysis.bridges(), analysis.cut_nodes(), analysis.components())
   _ = (analysis.blocks(), analysis.block_trees())
   _ = (analysis.is_bridge(id), analysis.pieces_without_edge(id))
   _ = (analysis.is_cut_node(id), analysis.pieces_without_node(id))
+}
+
+// The claims on a question only apply if its id can be placed in the order. These two show that it
+// always can after `analyze`: a question is answered just when its id was given.
+pub fn ask_about_edge(edges: [Edge<Int, Int>], nodes: [Int], id: Int) -> Bool {
+  claim succeeds == (edges.all_distinct(edge => edge.id) and any edge in edges { edge.id == id })
+
+  bridges.analyze(edges, nodes).is_bridge(id)
+}
+
+pub fn ask_about_node(edges: [Edge<Int, Int>], nodes: [Int], id: Int) -> Bool {
+  claim succeeds
+    == (edges.all_distinct(edge => edge.id)
+      and (nodes.has(id) or any edge in edges { edge.a == id or edge.b == id }))
+
+  bridges.analyze(edges, nodes).is_cut_node(id)
 }
 
 // Two listings of the same graph have the same bridges, cut nodes and blocks.

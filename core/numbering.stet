@@ -61,6 +61,7 @@ pub fn number<Id: Copy + Owned>(
   (Numbering { ids: distinct, before }, numbers)
 }
 
+// This is a function so that claims can allow this one panic, and say when it happens.
 pub fn refuse_order() -> never {
   panic("an id can't come before itself, so compare ids with < and not <=")
 }
