@@ -51,8 +51,8 @@ pub type Analysis<NodeId: Copy + Owned, EdgeId: Copy + Owned> {
   edges: Numbering<EdgeId>,
   by_number: numbered.Analysis,
 }
-  claim @by_number.subject().node_count == @nodes.ids.size
-  claim @by_number.subject().edges.size == @edges.ids.size
+  // This isn't a claim, since every user's release would then have to prove the numbering again.
+  where by_number.has_counts(nodes.ids.size, edges.ids.size)
 
 // Analyzes a graph whose ids can be compared with `<`. Its nodes are the ends of its edges, and any
 // others in `nodes`. (`Key` rules out floats, since NaN has no place in an order.)
@@ -246,9 +246,7 @@ pub fn Analysis.block_trees(self) -> List<BlockTree<NodeId, EdgeId>> {
   claim never panics
   claim terminates
 
-  trees = @by_number.block_trees()
-  prove every tree in trees { @can_name_tree(tree) }
-  trees.map(tree => @named_tree(tree))
+  @by_number.block_trees().map(tree => @named_tree(tree))
 }
 
 // Builds the blocks of all the components, in the order that `block_trees` has them.
@@ -265,28 +263,26 @@ fn Analysis.node_number(self, id: NodeId) -> Size { @nodes.find(id) else fail Un
 fn Analysis.edge_number(self, id: EdgeId) -> Size { @edges.find(id) else fail UnknownEdge { id } }
 
 fn Analysis.named(self, pieces: [List<Size>]) -> List<List<NodeId>> {
-  proved require every piece in pieces { @nodes.has_all(piece) }
   claim @names_pieces(result, pieces)
-  claim never panics
 
   pieces.map(piece => @nodes.ids_of(piece))
 }
 
 fn Analysis.named_blocks(self, blocks: [numbered.Block]) -> List<Block<NodeId, EdgeId>> {
-  proved require @can_name_blocks(blocks)
   claim @names_blocks(result, blocks)
-  claim never panics
 
-  blocks.map(block => Block {
-    nodes: @nodes.ids_of(block.nodes),
-    edges: @edges.ids_of(block.edges),
-  })
+  blocks.map(block => @named_block(block))
+}
+
+fn Analysis.named_block(self, block: numbered.Block) -> Block<NodeId, EdgeId> {
+  claim @nodes.are_ids_of(result.nodes, block.nodes)
+    and @edges.are_ids_of(result.edges, block.edges)
+
+  Block { nodes: @nodes.ids_of(block.nodes), edges: @edges.ids_of(block.edges) }
 }
 
 fn Analysis.named_tree(self, tree: numbered.BlockTree) -> BlockTree<NodeId, EdgeId> {
-  proved require @can_name_tree(tree)
   claim @names_tree(result, tree)
-  claim never panics
 
   BlockTree {
     blocks: @named_blocks(tree.blocks),

@@ -26,6 +26,10 @@ pub type Analysis { graph: Graph, forest: Forest, chains: Chains, is_cut: List<B
 // The graph that was analyzed, for the claims of bridges.stet.
 internal spec fn Analysis.subject(self) -> Graph { @graph }
 
+internal fn Analysis.has_counts(self, node_count: Size, edge_count: Size) -> Bool {
+  @graph.node_count == node_count and @graph.edges.size == edge_count
+}
+
 // The nodes are those below `node_count`, and an edge's number is its index in `edges`.
 pub fn analyze(node_count: Size, take edges: List<Ends>) -> Analysis {
   require every ends in edges { ends.a < node_count and ends.b < node_count }

@@ -22,6 +22,7 @@ pub spec fn are_block_trees(graph: Graph, trees: [BlockTree<Size, Size>]) -> Boo
 
 // Whether the trees are in order of their lowest nodes.
 pub spec fn go_by_lowest(graph: Graph, trees: [BlockTree<Size, Size>]) -> Bool {
+  opaque
   every i, tree in trees {
     every earlier in 0..i {
       any lowest in 0..graph.node_count {
@@ -62,6 +63,7 @@ pub spec fn are_distinct_blocks(graph: Graph, blocks: [Block<Size, Size>]) -> Bo
 
 // Whether a tree's blocks hold exactly what any one of their nodes can reach.
 pub spec fn spans_a_component(graph: Graph, tree: BlockTree<Size, Size>) -> Bool {
+  opaque
   every a in 0..graph.node_count {
     if has_node(tree, a) {
       every b in 0..graph.node_count { has_node(tree, b) == connects(graph, :nothing, a, b) }
@@ -72,6 +74,7 @@ pub spec fn spans_a_component(graph: Graph, tree: BlockTree<Size, Size>) -> Bool
 // Whether the links join everything, and make no cycle. That's so if every cut node has a link, and
 // each block after the first meets those before it at exactly one cut node.
 pub spec fn is_a_tree(tree: BlockTree<Size, Size>) -> Bool {
+  opaque
   tree.blocks.size > 0
     and (every cut_node in 0..tree.cut_nodes.size {
       any block in 0..tree.blocks.size { is_linked(tree.links, cut_node, block) }
@@ -104,6 +107,7 @@ pub spec fn has_the_right_cut_nodes(graph: Graph, tree: BlockTree<Size, Size>) -
 
 // Whether each cut node is linked to just the blocks that it's in, once each and in order.
 pub spec fn has_the_right_links(tree: BlockTree<Size, Size>) -> Bool {
+  opaque
   (every i, link in tree.links {
     link.cut_node < tree.cut_nodes.size
       and link.block < tree.blocks.size
@@ -124,6 +128,7 @@ pub spec fn comes_before(a: Link, b: Link) -> Bool {
 
 // Whether every edge but a self-loop is in a block, with just the edges that it shares one with.
 pub spec fn have_the_right_edges(graph: Graph, trees: [BlockTree<Size, Size>]) -> Bool {
+  opaque
   (every tree in trees {
     every block in tree.blocks {
       every edge in block.edges {

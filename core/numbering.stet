@@ -81,16 +81,13 @@ pub fn Numbering.find(self, id: Id) -> Size? {
 }
 
 pub fn Numbering.ids_of(self, numbers: [Size]) -> List<Id> {
-  proved require @has_all(numbers)
   claim @are_ids_of(result, numbers)
-  claim never panics
 
   numbers.map(number => @ids[number])
 }
 
 // Returns the lowest id whose number is in a list more than once.
 pub fn Numbering.first_repeat(self, numbers: [Size]) -> Id? {
-  proved require @has_all(numbers)
   claim if result is some(id) {
     any number in 0..@ids.size {
       identical(id, @ids[number])
@@ -101,10 +98,9 @@ pub fn Numbering.first_repeat(self, numbers: [Size]) -> Id? {
     numbers.all_distinct(number => number)
   }
 
-  claim never panics
-
   var counts = List.filled(@ids.size, 0)
   for done, number in numbers {
+    invariant @has_all(numbers[..done])
     invariant every each, count in counts {
       0 <= count <= done
         and (count > 0) == (any i in 0..done { numbers[i] == each })

@@ -2,14 +2,6 @@
 
 part of bridges
 
-spec fn Analysis.can_name_blocks(self, blocks: [numbered.Block]) -> Bool {
-  every block in blocks { @nodes.has_all(block.nodes) and @edges.has_all(block.edges) }
-}
-
-spec fn Analysis.can_name_tree(self, tree: numbered.BlockTree) -> Bool {
-  @can_name_blocks(tree.blocks) and @nodes.has_all(tree.cut_nodes)
-}
-
 // Two edges have the same id just when they have the same number.
 proof fn repeats_agree<NodeId: Copy + Owned, EdgeId: Copy + Owned>(
   edges: [Edge<NodeId, EdgeId>],

@@ -1,0 +1,57 @@
+#!/bin/sh
+# A user's release has to prove each `proved require` and type's claim that it reaches, and all that
+# those rest on, again for the user's own types of ids. That can fail on a program that's right, so
+# the generic code has neither. This adds the package to a program with awkward ids, and then proves
+# and runs it.
+set -eu
+
+package=$PWD
+program=$(mktemp -d)
+trap 'rm -rf "$program"' EXIT
+cd "$program"
+cp "$package/package.stet" .
+mkdir src
+cat > src/main.stet <<'END'
+import graphs/bridges { Edge }
+
+// Both comparisons can panic on ids that this graph doesn't have.
+data Spot { x: F64, tags: Map<Text, Int> }
+type Tree = leaf(Int) | node(List<Tree>)
+
+fn spot(x: F64) -> Spot { Spot { x, tags: Map.of_pairs([("floor", 1)]) } }
+
+fn is_left_of(a: Spot, b: Spot) -> Bool { a.x < b.x or a.tags["floor"] < b.tags["floor"] }
+
+fn weight(tree: Tree) -> Int {
+  match tree {
+    :leaf(grams) => grams
+    :node(parts) => parts.sum(part => weight(part))
+  }
+}
+
+fn is_lighter(a: Tree, b: Tree) -> Bool { weight(a) < weight(b) }
+
+fn main() -> u8 {
+  edges: List<Edge<Spot, Tree>> = [
+    Edge(:leaf(1), spot(1.0), spot(2.0)),
+    Edge(:leaf(2), spot(2.0), spot(3.0)),
+  ]
+
+  path = bridges.analyze_by(edges, is_left_of, is_lighter) catch _ { return 1 }
+  counts = [
+    path.bridges().size,
+    path.cut_nodes().size,
+    path.components().size,
+    path.blocks().size,
+    path.block_trees().size,
+    path.pieces_without_edge(:node([:leaf(1)])).size catch _ { return 1 },
+    path.pieces_without_node(spot(3.0)).size catch _ { return 1 },
+  ]
+
+  Console.print("{counts}")
+  0
+}
+END
+stet add "$package" graphs/bridges
+stet prove --thorough
+test "$(stet run src/main.stet)" = "[2, 1, 1, 2, 1, 2, 1]"
