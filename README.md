@@ -32,7 +32,7 @@ demo/main.stet is a longer example, which reports who loses water when a pipe bu
 | Call | Use it when |
 |-|-|
 | `analyze(edges, nodes = [])` | Your ids can be compared with `<`: integers, text, tuples, or a record that `is Ordered`. |
-| `analyze_by(edges, node_before, edge_before, nodes = [])` | You have your own comparisons. Each is a named function that says whether one id comes strictly before another. Two ids are the same if neither does, and answers use the one that was given first, looking in `nodes` before `edges`. |
+| `analyze_by(edges, node_before, edge_before, nodes = [])` | You have your own comparisons. Each is a named function that says whether one id comes strictly before another. Two ids are the same if neither does, and answers use the one that was given first, looking in `nodes` before `edges`, and at an edge's `a` before its `b`. |
 
 The graph's nodes are the ends of its edges and any others in `nodes`, where repeats do no harm. Both calls fail with `DuplicateEdge` if two edges have the same id. They sort the ids to number them, and the rest takes linear time. Reordering the input changes no answer, nor the order within one, apart from which spelling stands for ids that your comparison ties.
 
@@ -58,17 +58,37 @@ A *block* is a largest connected part that no single node's loss would split.
 
 ## What's proved
 
-These hold for every graph that's given to `numbered`, which does the work for `analyze` and `analyze_by` too. "Connected" means that a walk exists along the edges that remain, as core/reach.stet defines it.
+"Connected" means that a walk exists along the edges that remain. The definitions are in core/reach.stet, core/block_rules.stet and core/id_rules.stet.
+
+**For every graph that's given to `numbered`:**
 - An edge is called a bridge exactly when its ends aren't connected without it.
 - A node is called a cut node exactly when its loss parts two other nodes that were connected.
 - The pieces of a removal list each remaining node of that component once, and nothing else. Two nodes are in the same piece exactly when they're still connected. The same goes for the components.
-- The analysis and those answers always finish, and never panic on numbers that are in range, given enough memory.
-- In `block_trees`, every edge but a self-loop is in a block. Two edges are in the same block exactly when what's left of them stays connected whichever node is lost.
+- A block's nodes stay connected whichever other node of the graph is lost, and no node could be added to them. Its edges are those that join two of them. `blocks` and `block_trees` list every such block once, and nothing else. Every node is in a block, and so is every edge but a self-loop.
+- Each component has one tree, with just its own blocks and cut nodes. A cut node is linked once to each block that it's in, and to no other. The links join the whole tree, and make no cycle.
+- Bridges, cut nodes, and each block's nodes and edges are in ascending order. Components and trees are in order of their lowest nodes, and `blocks` follows the trees.
+- The analysis and its lists take a number of steps that's linear in the nodes and edges. Listing pieces takes steps in proportion to the nodes listed, and `is_bridge` and `is_cut_node` take a constant number. A step is Stet's measure, roughly one pass of a loop.
+- Every call finishes, and never panics on numbers that are in range, given enough memory.
+
+**For `analyze` and `analyze_by`,** if your comparisons are consistent orders of the ids that you give and ask about:
+- The graph that's analyzed is yours, with each id's rank for its number. Each answer is the one above for that graph, with ids in place of the numbers.
+- Of ids that your comparison ties, answers use the one that was given first.
+- They fail exactly when an edge id is repeated, and report the lowest such id. A question fails exactly when its id isn't in the graph.
+- Every call finishes and never panics, given enough memory, and comparisons that do the same.
+- With `analyze`, reordering the nodes, the edges or an edge's ends changes no bridge, cut node or block.
+
+The proofs about ids stop at `Int` ids, with `<` or with any comparison at all, which proved.stet gives to the generic code. Other types of ids run the same code. If a claim of your own relies on one of these, Stet proves it again for your types, which can take minutes and may not succeed.
 
 ## What's only tested
 
-- The rest of the blocks: their nodes, their order, that none is repeated, the blocks of lone nodes, each tree's cut nodes and links, and the flat list from `blocks`. These are compared with a model that deletes and searches, on every simple graph of up to 6 nodes, and on generated graphs with parallel edges and self-loops.
-- Turning your ids into numbers and back, and that the order of the input makes no difference.
-- The running times. test/large.stet runs paths, stars and other awkward shapes of a million nodes. A random graph of a million nodes and two million edges takes about 1 s by number, and about 3 s with text ids.
+- That reordering the input changes nothing else, such as the order of blocks or pieces, and changes only spellings with `analyze_by`.
+- The time that ids add: sorting them, the binary search, and putting them into answers. test/large.stet asks four million questions of a graph with a million ids, and fails if that takes 30 s.
+- Real running times. The same script runs paths, stars and other awkward shapes of a million nodes. A random graph of a million nodes and two million edges takes about 1 s by number, and 3 to 4 s with text ids.
+- Ids of other types, such as text and records.
 
-Your comparison is trusted to be a consistent order. One that puts the first id before itself, as `<=` would, is caught at run time with a panic.
+As a check on the definitions, the answers are also compared with a model that deletes and searches, on every simple graph of up to 6 nodes, and on generated graphs with parallel edges and self-loops.
+
+## What's checked at run time
+
+- A number that's out of range for `numbered` is a panic.
+- Your comparison is trusted to be a consistent order. One that puts the first id before itself, as `<=` would, is caught with a panic. Any other mistake in it isn't caught, and can give wrong answers.
