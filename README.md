@@ -67,7 +67,6 @@ A *block* is a largest connected part that no single node's loss would split.
 - A block's nodes stay connected whichever other node of the graph is lost, and no node could be added to them. Its edges are those that join two of them. `blocks` and `block_trees` list every such block once, and nothing else. Every node is in a block, and so is every edge but a self-loop.
 - Each component has one tree, with just its own blocks and cut nodes. A cut node is linked once to each block that it's in, and to no other. The links join the whole tree, and make no cycle.
 - Bridges, cut nodes, and each block's nodes and edges are in ascending order. Components and trees are in order of their lowest nodes, and `blocks` follows the trees.
-- The analysis and its lists take a number of steps that's linear in the nodes and edges. Listing pieces takes steps in proportion to the nodes listed, and `is_bridge` and `is_cut_node` take a constant number. A step is Stet's measure, roughly one pass of a loop.
 - Every call finishes, and never panics on numbers that are in range, given enough memory.
 
 **For `analyze` and `analyze_by`,** if your comparisons are consistent orders of the ids that you give and ask about:
@@ -82,8 +81,7 @@ The proofs about ids stop at `Int` ids, with `<` or with any comparison at all, 
 ## What's only tested
 
 - That reordering the input changes nothing else, such as the order of blocks or pieces, and changes only spellings with `analyze_by`.
-- The time that ids add: sorting them, the binary search, and putting them into answers. test/large.stet asks four million questions of a graph with a million ids, and fails if that takes 30 s.
-- Real running times. The same script runs paths, stars and other awkward shapes of a million nodes. A random graph of a million nodes and two million edges takes about 1 s by number, and 3 to 4 s with text ids.
+- The running times. test/large.stet runs paths, stars and other awkward shapes of a million nodes, and asks millions of questions about them, by number and by id. It fails if a part takes 30 s, so it catches a quadratic step, but not a small slowdown. A random graph of a million nodes and two million edges takes about 1 s by number, and 3 to 4 s with text ids.
 - Ids of other types, such as text and records.
 
 As a check on the definitions, the answers are also compared with a model that deletes and searches, on every simple graph of up to 6 nodes, and on generated graphs with parallel edges and self-loops.

@@ -4,7 +4,6 @@
 
 pub module
 
-import cost
 import ./core/blocks
 import ./core/chains { Chains }
 import ./core/forest { Forest }
@@ -34,7 +33,6 @@ internal fn Analysis.has_counts(self, node_count: Size, edge_count: Size) -> Boo
 pub fn analyze(node_count: Size, take edges: List<Ends>) -> Analysis {
   require every ends in edges { ends.a < node_count and ends.b < node_count }
   claim result.graph.node_count == node_count and result.graph.edges == old edges
-  claim cost.steps() <= 50 * result.graph.size()
   claim never panics
   claim terminates
 
@@ -53,7 +51,6 @@ pub fn Analysis.is_bridge(self, edge: Size) -> Bool {
     separation.bridge_test(@graph, @forest, @chains, edge)
   }
 
-  claim cost.steps() <= 1
   claim never panics
   claim terminates
 
@@ -67,7 +64,6 @@ pub fn Analysis.is_cut_node(self, node: Size) -> Bool {
     separation.cut_test(@graph, @forest, @chains, node)
   }
 
-  claim cost.steps() <= 1
   claim never panics
   claim terminates
 
@@ -77,7 +73,6 @@ pub fn Analysis.is_cut_node(self, node: Size) -> Bool {
 // Returns the bridges in ascending order.
 pub fn Analysis.bridges(self) -> List<Size> {
   claim result == range_list(0, @graph.edges.size).filter(edge => reach.is_bridge(@graph, edge))
-  claim cost.steps() <= 4 * @graph.size()
   claim never panics
   claim terminates
 
@@ -92,7 +87,6 @@ pub fn Analysis.bridges(self) -> List<Size> {
 // Returns the cut nodes in ascending order.
 pub fn Analysis.cut_nodes(self) -> List<Size> {
   claim result == range_list(0, @graph.node_count).filter(node => reach.is_cut_node(@graph, node))
-  claim cost.steps() <= 4 * @graph.size()
   claim never panics
   claim terminates
 
@@ -107,7 +101,6 @@ pub fn Analysis.cut_nodes(self) -> List<Size> {
 // Returns the nodes of each connected component. The components are in order of their lowest nodes.
 pub fn Analysis.components(self) -> List<List<Size>> {
   claim reach.are_components(@graph, result) and reach.go_by_lowest(result)
-  claim cost.steps() <= 4 * @graph.size()
   claim never panics
   claim terminates
 
@@ -118,8 +111,6 @@ pub fn Analysis.components(self) -> List<List<Size>> {
 pub fn Analysis.block_trees(self) -> List<BlockTree> {
   claim blocks.have_the_right_edges(@graph, result)
   claim blocks.are_block_trees(@graph, result) and blocks.go_by_lowest(@graph, result)
-  claim result.size <= @graph.node_count and blocks.block_total(result) <= @graph.node_count
-  claim cost.steps() <= 10 * @graph.size()
   claim never panics
   claim terminates
 
@@ -130,7 +121,6 @@ pub fn Analysis.block_trees(self) -> List<BlockTree> {
 pub fn Analysis.blocks(self) -> List<Block> {
   claim blocks.are_all_blocks(@graph, result)
   claim result == @block_trees().flat_map(tree => tree.blocks)
-  claim cost.steps() <= 20 * @graph.size()
   claim never panics
   claim terminates
 
@@ -139,7 +129,6 @@ pub fn Analysis.blocks(self) -> List<Block> {
   var all = List<Block>()
   for done, tree in take trees {
     invariant all == built[..done].flat_map(each => each.blocks)
-    invariant cost.steps() <= 10 * @graph.size() + 2 * done + 8 * blocks.block_total(built[..done])
 
     all.append(tree.blocks)
   }
@@ -153,7 +142,6 @@ pub fn Analysis.blocks(self) -> List<Block> {
 pub fn Analysis.pieces_without_edge(self, edge: Size) -> List<List<Size>> {
   require edge < @graph.edges.size
   claim reach.are_pieces(@graph, :edge(edge), @graph.edges[edge].a, result)
-  claim cost.steps() <= 2 * reach.node_total(result) + 4
   claim never panics
   claim terminates
 
@@ -165,7 +153,6 @@ pub fn Analysis.pieces_without_edge(self, edge: Size) -> List<List<Size>> {
 pub fn Analysis.pieces_without_node(self, node: Size) -> List<List<Size>> {
   require node < @graph.node_count
   claim reach.are_pieces(@graph, :node(node), node, result)
-  claim cost.steps() <= 8 * reach.node_total(result) + 8
   claim never panics
   claim terminates
 

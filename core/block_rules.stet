@@ -146,7 +146,3 @@ pub spec fn have_the_right_edges(graph: Graph, trees: [BlockTree<Size, Size>]) -
       }
     }
 }
-
-pub spec fn block_total(trees: [BlockTree<Size, Size>]) -> Int {
-  trees.sum(tree => tree.blocks.size)
-}

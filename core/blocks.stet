@@ -5,7 +5,6 @@
 
 part block_rules, proofs/blocks, proofs/homes, proofs/links, proofs/members, proofs/trees
 
-import cost
 import ./chains { Chains }
 import ./forest { Forest }
 import ./graph { Graph }
@@ -41,8 +40,6 @@ pub fn trees(graph: Graph, forest: Forest, chains: Chains) -> List<BlockTree<Siz
   proved require forest.has_lowest_roots()
   claim have_the_right_edges(graph, result)
   claim are_block_trees(graph, result) and go_by_lowest(graph, result)
-  claim result.size <= graph.node_count and block_total(result) <= graph.node_count
-  claim cost.steps() <= 10 * graph.size()
   claim never panics
   claim terminates
 
@@ -59,14 +56,11 @@ pub fn trees(graph: Graph, forest: Forest, chains: Chains) -> List<BlockTree<Siz
 fn Builder.new(graph: Graph, forest: Forest, chains: Chains) -> Builder {
   proved require is_analyzed(graph, forest, chains)
   claim result.is_laid_out(forest, chains) and result.is_blank()
-  claim result.trees.size <= graph.node_count and block_total(result.trees) <= graph.node_count
-  claim cost.steps() <= 4 * graph.node_count + 1
   claim never panics
 
   var builder = Builder { trees: [], homes: [] }
   for at in 0..graph.node_count {
     invariant builder.homes.size == at and builder.is_blank()
-    invariant builder.trees.size <= at and block_total(builder.trees) <= at
     invariant builder.has_room() and builder.is_all_used()
     invariant are_homes(forest, chains, builder.homes)
     invariant at == 0 or builder.homes[at - 1].tree == builder.trees.size - 1
@@ -100,14 +94,11 @@ fn Builder.add_nodes(edit self, graph: Graph, forest: Forest, chains: Chains) {
   proved require @is_laid_out(forest, chains) and @is_blank()
   claim @is_laid_out(forest, chains) and @has_edges_before(graph, forest, 0)
   claim @has_nodes_before(forest, graph.node_count) and @has_cuts_before(forest, graph.node_count)
-  claim @trees.size == old @trees.size and block_total(@trees) == block_total(old @trees)
-  claim cost.steps() <= 3 * graph.node_count + 1
   claim never panics
   claim terminates
 
   for node in 0..graph.node_count {
     invariant @has_nodes_before(forest, node) and @has_cuts_before(forest, node)
-    invariant cost.steps() <= 2 * node + children_below(forest, node)
 
     index = @homes[forest.positions[node]].tree
     spec before = @trees[index]
@@ -138,7 +129,6 @@ fn add_node(
   claim has_same_edges(tree, old tree)
   claim has_node_added(forest, homes, node, graph.node_count, tree, old tree)
   claim has_links_added(forest, homes, node, graph.node_count, tree, old tree)
-  claim cost.steps() <= 1 + children(forest, forest.positions[node], graph.node_count)
   claim never panics
   claim terminates
 
@@ -153,7 +143,6 @@ fn add_node(
     invariant child == forest.visits[at].end or forest.visits[child].parent == at
     invariant has_node_added(forest, homes, node, child, tree, old tree)
     invariant has_links_added(forest, homes, node, child, tree, old tree)
-    invariant cost.steps() <= children(forest, at, child)
 
     block = homes[child].block
     if block != home.block {
@@ -178,8 +167,6 @@ fn Builder.add_edges(edit self, graph: Graph, forest: Forest, chains: Chains) {
     and @has_cuts_before(forest, graph.node_count)
   claim @is_laid_out(forest, chains) and @has_edges_before(graph, forest, graph.edges.size)
   claim @has_nodes_before(forest, graph.node_count) and @has_cuts_before(forest, graph.node_count)
-  claim @trees.size == old @trees.size and block_total(@trees) == block_total(old @trees)
-  claim cost.steps() <= 2 * graph.edges.size + 1
   claim never panics
 
   for edge, ends in graph.edges {

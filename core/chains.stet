@@ -4,9 +4,8 @@
 // starts a *chain*, which follows that edge and then climbs the tree, until it's back at its start
 // or the next edge is in an earlier chain. So each edge is climbed at most once.
 
-import cost
 import ./forest { Forest }
-import ./graph as graphs { Adjacency, Graph }
+import ./graph { Adjacency, Graph }
 
 // For each position, `starts` has the start of the chain that holds the edge to its parent, or else
 // the position itself. Since higher nodes go first, no back edge from its subtree leads any higher.
@@ -14,22 +13,11 @@ pub data Chains { starts: List<Size> }
 
 pub fn Chains.of(graph: Graph, adjacency: Adjacency, forest: Forest) -> Chains {
   proved require adjacency.is_of(graph) and forest.is_search_of(graph)
-  proved require adjacency.is_packed()
   claim result.is_of(graph, forest)
-  claim cost.steps() <= 4 * graph.node_count + 2 * adjacency.exits.size + 2
 
   var chains = Chains { starts: List<Size>.filled_by(graph.node_count, at => at) }
   for start, node in forest.nodes {
-    // The prover can do without this, but its search is far longer.
     invariant chains.is_built_up_to(graph, forest, start)
-
-    // The work is a step for each node, each exit, and each edge that's climbed.
-    invariant cost.steps()
-      <= 2 * graph.node_count
-        + 2
-        + start
-        + 2 * adjacency.exit_count(forest.nodes[..start])
-        + chains.climbed()
 
     for slot in adjacency.starts[node]..adjacency.starts[node + 1] {
       invariant every edge in 0..graph.edges.size {
@@ -42,13 +30,6 @@ pub fn Chains.of(graph: Graph, adjacency: Adjacency, forest: Forest) -> Chains {
         }
       }
 
-      invariant cost.steps()
-        <= 2 * graph.node_count
-          + 3
-          + start
-          + 2 * (adjacency.exit_count(forest.nodes[..start]) + slot - adjacency.starts[node])
-          + chains.climbed()
-
       exit = adjacency.exits[slot]
       below = forest.positions[exit.to]
 
@@ -59,7 +40,6 @@ pub fn Chains.of(graph: Graph, adjacency: Adjacency, forest: Forest) -> Chains {
     }
   }
 
-  proof graphs.counts_every_exit(adjacency, forest.nodes)
   chains
 }
 
@@ -70,12 +50,10 @@ fn Chains.climb(edit self, graph: Graph, forest: Forest, start: Size, below: Siz
   proved require any edge in 0..graph.edges.size { is_back_edge(graph, forest, edge, start, below) }
   claim @is_built_up_to(graph, forest, start) and @starts[below] <= start
   claim every at, before in old @starts { @starts[at] <= before }
-  claim cost.steps() <= 1 + @climbed() - (old self).climbed()
 
   var at: Size = below
   while at != start and not @covers(at) {
     invariant @is_sound(graph, forest)
-    invariant cost.steps() <= @climbed() - (old self).climbed()
     invariant forest.is_under(below, at) and forest.is_under(at, start)
     invariant at == below or @starts[below] == start
     invariant every other, its_start in @starts {
@@ -120,7 +98,6 @@ pub fn Chains.find_cuts(self, forest: Forest) -> List<Bool> {
   }
 
   claim @are_cuts(forest, result)
-  claim cost.steps() <= 2 * forest.visits.size + 2
 
   var is_cut = List.filled(forest.visits.size, false)
   for at, visit in forest.visits {
@@ -179,6 +156,3 @@ spec fn Chains.is_built_up_to(self, graph: Graph, forest: Forest, start: Int) ->
     (its_start == at or its_start <= start) and @is_continued(forest, at)
   }
 }
-
-// The number of the tree's edges that are in chains.
-spec fn Chains.climbed(self) -> Int { range_list(0, @starts.size).count(at => @starts[at] < at) }

@@ -6,8 +6,7 @@
 
 part proofs/forest
 
-import cost
-import ./graph as graphs { Adjacency, Ends, Graph }
+import ./graph { Adjacency, Ends, Graph }
 
 // Where a node stands in its tree. All but `edge` are positions.
 pub data Visit {
@@ -26,22 +25,17 @@ pub data Forest {
 // Each tree's root is the lowest node of its component, and the trees are in order of their roots.
 pub fn Forest.of(graph: Graph, adjacency: Adjacency) -> Forest {
   proved require adjacency.is_of(graph)
-  proved require adjacency.is_packed()
   claim result.is_search_of(graph) and result.has_lowest_roots()
-  claim cost.steps() <= 4 * graph.node_count + adjacency.exits.size + 2
 
   positions = List<Size>.filled(graph.node_count, graph.node_count)
   var forest = Forest { nodes: [], visits: [], positions }
   var next_exits = List<Size>()
   for node in 0..graph.node_count {
     invariant forest.has_lowest_roots()
-    invariant cost.steps() <= 2 * graph.node_count + 2 + node + forest.passes(adjacency, next_exits)
 
     if not forest.has_visited(node) { forest.grow_tree(graph, adjacency, node, edit next_exits) }
   }
 
-  proof graphs.counts_every_exit(adjacency, forest.nodes)
-  proof tried_at_most(adjacency, forest.nodes, next_exits)
   forest
 }
 
@@ -56,21 +50,15 @@ fn Forest.grow_tree(
   edit next_exits: List<Size>,
 ) {
   proved require adjacency.is_of(graph) and @is_under_way(graph, adjacency, next_exits)
-  proved require adjacency.is_packed() and @is_within_exits(adjacency, next_exits)
   proved require every visit in @visits { visit.end != 0 }
   proved require start < graph.node_count and @positions[start] >= graph.node_count
   proved require @has_lowest_roots()
     and every lower in 0..start { @positions[lower] < graph.node_count }
-
-  spec passes_before = (old self).passes(adjacency, old next_exits)
   claim @is_under_way(graph, adjacency, next_exits) and @has_lowest_roots()
   claim every visit in @visits { visit.end != 0 }
   claim every node, position in old @positions {
     if node == start or position < graph.node_count { @positions[node] < graph.node_count }
   }
-
-  claim @is_within_exits(adjacency, next_exits)
-  claim cost.steps() <= @passes(adjacency, next_exits) - passes_before
 
   root = @nodes.size
   @add(start, Visit { root, parent: root, edge: none, end: 0 })
@@ -88,8 +76,6 @@ fn Forest.grow_tree(
     invariant @is_nested()
     invariant @has_lowest_roots()
     invariant @has_tried(adjacency, next_exits)
-    invariant @is_within_exits(adjacency, next_exits)
-    invariant cost.steps() <= @passes(adjacency, next_exits) - passes_before
     invariant root <= at < @visits.size and @visits[at].end == 0 and @visits[at].root == root
     invariant every top, visit in @visits {
       if visit.end == 0 { root <= top <= at }

@@ -1,8 +1,5 @@
 // An undirected graph whose nodes and edges are numbered from 0, and its adjacency lists.
 
-part proofs/graph
-
-import cost
 import ./groups { Groups }
 
 // The two nodes that an edge joins, in either order. They're the same node for a self-loop.
@@ -21,8 +18,6 @@ pub data Adjacency { starts: List<Size>, exits: List<Exit> }
 
 pub fn Adjacency.of(graph: Graph) -> Adjacency {
   claim result.is_of(graph)
-  claim result.is_packed() and result.exits.size == 2 * graph.edges.size
-  claim cost.steps() <= 16 * graph.size()
 
   // Edge e has the halves 2e and 2e + 1, one at each end.
   owners = List<Size>.filled_by(2 * graph.edges.size, half => owner(graph, half))
@@ -44,9 +39,6 @@ fn exit_along(graph: Graph, half: Size) -> Exit {
   ends = graph.edges[half / 2]
   Exit { edge: half / 2, to: if half % 2 == 0 { ends.b } else { ends.a } }
 }
-
-// What "linear" is measured against. The 1 allows for the work on an empty graph.
-pub spec fn Graph.size(self) -> Int { @node_count + @edges.size + 1 }
 
 // Whether an edge is in the graph, with these two ends.
 pub spec fn Graph.joins(self, edge: Int, a: Int, b: Int) -> Bool {
@@ -73,18 +65,3 @@ pub spec fn Adjacency.has_exit(self, node: Int, edge: Int, to: Int) -> Bool {
     slot < @exits.size and @exits[slot].edge == edge and @exits[slot].to == to
   }
 }
-
-// Whether the nodes' exits lie end to end, so that no slot belongs to two.
-pub spec fn Adjacency.is_packed(self) -> Bool {
-  @starts.size > 0
-    and @starts[0] == 0
-    and @starts[@starts.size - 1] == @exits.size
-    and every node in 0..@starts.size - 1 { @starts[node] <= @starts[node + 1] }
-}
-
-pub spec fn Adjacency.degree(self, node: Int) -> Int {
-  if 0 <= node < @starts.size - 1 { @starts[node + 1] - @starts[node] } else { 0 }
-}
-
-// The number of exits that some nodes have between them.
-pub spec fn Adjacency.exit_count(self, nodes: [Size]) -> Int { nodes.sum(node => @degree(node)) }

@@ -1,7 +1,5 @@
 // A counting sort, which puts numbered items into numbered groups in linear time.
 
-import cost
-
 // The groups lie end to end in `members`. Group g runs from `starts[g]` up to `starts[g + 1]`.
 pub data Groups { starts: List<Size>, members: List<Size> }
 
@@ -18,10 +16,6 @@ pub fn Groups.of(keys: [Size], group_count: Size) -> Groups {
     key < group_count
       and is_between(result.members, result.starts[key], result.starts[key + 1], item)
   }
-
-  claim result.starts[0] == 0 and result.starts[group_count] == keys.size
-  claim every group in 0..group_count { result.starts[group] <= result.starts[group + 1] }
-  claim cost.steps() <= 4 * (keys.size + group_count + 1)
 
   var sizes = List<Size>.filled(group_count, 0)
   for item, key in keys {

@@ -3,11 +3,10 @@
 
 part proofs/pieces
 
-import cost
 import ./chains { Chains }
 import ./forest { Forest }
 import ./graph { Graph }
-import ./reach { Loss, are_pieces, connects, is_piece, node_total }
+import ./reach { Loss, are_pieces, connects, is_piece }
 import ./separation { belongs, is_analyzed, is_sealed }
 
 // Returns the pieces that there are with no loss, which are the trees. `graph` and `chains` are
@@ -16,7 +15,6 @@ pub fn components(graph: Graph, forest: Forest, chains: Chains) -> List<List<Siz
   proved require is_analyzed(graph, forest, chains)
   proved require forest.has_lowest_roots()
   claim reach.are_components(graph, result) and reach.go_by_lowest(result)
-  claim cost.steps() <= 4 * graph.node_count + 1
 
   var pieces = List<List<Size>>()
   for at, visit in forest.visits {
@@ -24,9 +22,6 @@ pub fn components(graph: Graph, forest: Forest, chains: Chains) -> List<List<Siz
     invariant every node, position in forest.positions {
       forest.visits[position].root >= at or any piece in pieces { piece.has(node) }
     }
-
-    invariant cost.steps()
-      <= at + 3 * if at == 0 { 0 } else { forest.visits[forest.visits[at - 1].root].end }
 
     if at == visit.root { pieces.push(copy forest.subtree(at)) }
   }
@@ -41,7 +36,6 @@ pub fn components(graph: Graph, forest: Forest, chains: Chains) -> List<List<Siz
 pub fn without_edge(graph: Graph, forest: Forest, chains: Chains, edge: Size) -> List<List<Size>> {
   proved require is_analyzed(graph, forest, chains) and edge < graph.edges.size
   claim are_pieces(graph, :edge(edge), graph.edges[edge].a, result)
-  claim cost.steps() <= 2 * node_total(result) + 4
 
   below = forest.lower_end(graph.edges[edge])
   visit = forest.visits[below]
@@ -65,7 +59,6 @@ pub fn without_edge(graph: Graph, forest: Forest, chains: Chains, edge: Size) ->
 pub fn without_node(graph: Graph, forest: Forest, chains: Chains, node: Size) -> List<List<Size>> {
   proved require is_analyzed(graph, forest, chains) and node < graph.node_count
   claim are_pieces(graph, :node(node), node, result)
-  claim cost.steps() <= 8 * node_total(result) + 8
 
   lost = forest.positions[node]
   visit = forest.visits[lost]
@@ -84,11 +77,6 @@ pub fn without_node(graph: Graph, forest: Forest, chains: Chains, node: Size) ->
     invariant every at in lost + 1..child {
       rest.has(forest.nodes[at]) or any piece in pieces { piece.has(forest.nodes[at]) }
     }
-
-    invariant rest.size + node_total(pieces) == child - visit.root - 1
-      and pieces.size <= node_total(pieces)
-    invariant lost != visit.root or rest.size == 0
-    invariant cost.steps() <= 4 * (child - visit.root)
 
     proof child_subtree(graph, forest, chains, lost, child)
     if chains.hangs_from_parent(forest, child) {

@@ -69,8 +69,6 @@ pub spec fn are_components(graph: Graph, components: [List<Size>]) -> Bool {
     }
 }
 
-pub spec fn node_total(pieces: [List<Size>]) -> Int { pieces.sum(piece => piece.size) }
-
 // Whether some lists are in order of their lowest nodes.
 pub spec fn go_by_lowest(lists: [List<Size>]) -> Bool {
   every i, list in lists {

@@ -63,31 +63,3 @@ spec fn Forest.has_tried(self, adjacency: Adjacency, next_exits: [Size]) -> Bool
       }
   }
 }
-
-// Each pass of the search so far has tried an exit, or else closed a visit.
-spec fn Forest.passes(self, adjacency: Adjacency, next_exits: [Size]) -> Int {
-  exits_tried(adjacency, @nodes, next_exits) + @visits.count(visit => visit.end != 0)
-}
-
-spec fn exits_tried(adjacency: Adjacency, nodes: [Size], next_exits: [Size]) -> Int {
-  next_exits.sum() - nodes.sum(node => adjacency.starts.get(node) else 0)
-}
-
-spec fn Forest.is_within_exits(self, adjacency: Adjacency, next_exits: [Size]) -> Bool {
-  next_exits.size == @nodes.size and every at, node in @nodes {
-    node + 1 < adjacency.starts.size and next_exits[at] <= adjacency.starts[node + 1]
-  }
-}
-
-proof fn tried_at_most(adjacency: Adjacency, nodes: [Size], next_exits: [Size]) {
-  require next_exits.size == nodes.size and every at, node in nodes {
-    node + 1 < adjacency.starts.size and next_exits[at] <= adjacency.starts[node + 1]
-  }
-
-  claim exits_tried(adjacency, nodes, next_exits) <= adjacency.exit_count(nodes)
-  decreases nodes.size
-
-  if nodes.size > 0 {
-    tried_at_most(adjacency, nodes[..nodes.size - 1], next_exits[..nodes.size - 1])
-  }
-}

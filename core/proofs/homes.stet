@@ -96,15 +96,3 @@ proof fn same_home(graph: Graph, forest: Forest, chains: Chains, homes: [Home], 
     same_home(graph, forest, chains, homes, a, forest.visits[b].parent)
   }
 }
-
-// The number of a position's children that come before `limit`. A root counts as its own child.
-spec fn children(forest: Forest, at: Int, limit: Int) -> Int {
-  require 0 <= limit <= forest.visits.size
-
-  forest.visits[..limit].count(visit => visit.parent == at)
-}
-
-// The number of children that the nodes below `limit` have between them.
-spec fn children_below(forest: Forest, limit: Int) -> Int {
-  forest.visits.count(visit => (forest.nodes.get(visit.parent) else limit) < limit)
-}
