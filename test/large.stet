@@ -116,6 +116,22 @@ fn check_large_answers_by_id() {
   report("large answers by id", start)
 }
 
+// A path's nodes are deep, and a star's center has a million edges. Neither can slow a question
+// down.
+fn check_quick_questions() {
+  path = with_ids(edges_of(n - 1, i => (i, i + 1)))
+  star = with_ids(edges_of(n - 1, i => (0, i + 1)))
+  part = "questions about deep and busy nodes"
+  start = Clock.monotonic()
+  for i in 1..n - 1 {
+    check(path.is_cut_node(-i) and path.is_bridge(-i), "the inside of a path")
+    check(star.is_cut_node(0) and star.is_bridge(-i), "a star's center and its edges")
+    if i % 1000 == 0 { check_time(part, start) }
+  }
+
+  report(part, start)
+}
+
 fn check_random_ids() {
   var rng = random.new(1)
   ends = edges_of(2 * n, _ => (rng.below(n), rng.below(n)))
@@ -139,5 +155,6 @@ fn main() {
   check_shapes()
   check_small_pieces()
   check_large_answers_by_id()
+  check_quick_questions()
   check_random_ids()
 }
