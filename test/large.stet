@@ -100,6 +100,56 @@ fn check_small_pieces_by_id(analysis: bridges.Analysis<Int, Int>) {
   report(part, start)
 }
 
+// A graph with every kind of edge and node: two triangles that share an edge, then a bridge, a
+// doubled edge and another bridge, and apart from those a node with only a self-loop.
+const village_size = 8
+const village = [(0, 1), (1, 2), (2, 0), (1, 3), (3, 0), (3, 4), (4, 5), (5, 4), (5, 6), (7, 7)]
+
+fn villages(village_count: Size) -> bridges.Analysis<Int, Int> {
+  with_ids(edges_of(village_count * village.size, i => {
+    (a, b) = village[i % village.size]
+    first = i / village.size * village_size
+    (first + a, first + b)
+  }))
+}
+
+fn sizes<Id>(pieces: [List<Id>]) -> List<Size> { pieces.map(piece => piece.size) }
+
+// Whatever is lost, a small component costs no more among a million nodes than it does alone.
+fn check_every_kind_of_loss() {
+  village_count = n / village_size
+  one = villages(1)
+  many = villages(village_count)
+  part = "every loss in many small components"
+  start = Clock.monotonic()
+  for edge in 0..village_count * village.size {
+    alone = one.pieces_without_edge(-(edge % village.size))
+    check(sizes(many.pieces_without_edge(-edge)) == sizes(alone), "a village without one edge")
+    if edge % 1000 == 0 { check_time(part, start) }
+  }
+
+  for node in 0..n {
+    alone = one.pieces_without_node(-(node % village_size))
+    check(sizes(many.pieces_without_node(-node)) == sizes(alone), "a village without one node")
+    if node % 1000 == 0 { check_time(part, start) }
+  }
+
+  report(part, start)
+}
+
+// Nodes 0 and 1 are joined to each other and to all the rest. Without node 1, a million branches of
+// the search have to be gathered into one piece.
+fn check_gathered_piece() {
+  edges = edges_of(2 * n - 3, i => if i < n - 1 { (0, i + 1) } else { (1, i - n + 3) })
+  start = Clock.monotonic()
+  analysis = numbered.analyze(n, edges)
+  for hub in [0, 1] {
+    check(sizes(analysis.pieces_without_node(hub)) == [n - 1], "two hubs without one")
+  }
+
+  report("one piece from a million branches", start)
+}
+
 // Each of these answers has half a million lists or more, or else one list that long.
 fn check_large_answers_by_id() {
   start = Clock.monotonic()
@@ -108,7 +158,7 @@ fn check_large_answers_by_id() {
   check(star.block_trees()[0].links.size == n - 1, "a star's links")
 
   path = with_ids(edges_of(n - 1, i => (i, i + 1)))
-  check(path.pieces_without_edge(1 - n / 2).map(piece => piece.size) == [n / 2, n / 2], "halves")
+  check(sizes(path.pieces_without_edge(1 - n / 2)) == [n / 2, n / 2], "halves")
   check(path.block_trees()[0].cut_nodes.size == n - 2, "a path's cut nodes")
 
   pairs = with_ids(edges_of(n / 2, i => (2 * i, 2 * i + 1)))
@@ -154,6 +204,8 @@ fn check_random_ids() {
 fn main() {
   check_shapes()
   check_small_pieces()
+  check_every_kind_of_loss()
+  check_gathered_piece()
   check_large_answers_by_id()
   check_quick_questions()
   check_random_ids()
