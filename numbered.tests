@@ -98,3 +98,12 @@ test "an edge can't name a node that isn't there" {
     ..,
   }
 }
+
+test "a question can't name a node or an edge that isn't there" {
+  sim.allow_panics(4)
+  analysis = analyze(2, edges_of([(0, 1)]))
+  expect tasks.isolated(() => analysis.is_bridge(1)) fails tasks.StopReport { .. }
+  expect tasks.isolated(() => analysis.is_cut_node(2)) fails tasks.StopReport { .. }
+  expect tasks.isolated(() => analysis.pieces_without_edge(1)) fails tasks.StopReport { .. }
+  expect tasks.isolated(() => analysis.pieces_without_node(2)) fails tasks.StopReport { .. }
+}
