@@ -89,4 +89,7 @@ As a check on the definitions, the answers are also compared with a model that d
 ## What's checked at run time
 
 - A number that's out of range for `numbered` is a panic.
-- Your comparison is trusted to be a consistent order. One that puts the first id before itself, as `<=` would, is caught with a panic. Any other mistake in it isn't caught, and can give wrong answers.
+- Your comparison is trusted to be a consistent order. One that puts the first id before itself, as `<=` would, is caught with a panic. Any other mistake in it isn't caught, and can give wrong answers, such as no bridges in a graph that has some. These are easy to make:
+  - `<` on floats, if one is NaN. NaN ties with every id, so it can merge all your nodes. Reject it first.
+  - Treating ids as the same when they're close together. Round them to a grid, and compare that.
+  - `a.x < b.x or a.y < b.y`. Write `(a.x, a.y) < (b.x, b.y)`.
