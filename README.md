@@ -78,10 +78,12 @@ A *block* is a largest connected part that no single node's loss would split.
 
 The proofs about ids stop at `Int` ids, with `<` or with any comparison at all, which proved.stet gives to the generic code. Other types of ids run the same code. If a claim of your own relies on one of these, Stet proves it again for your types, which can take minutes and may not succeed.
 
+A file that says `must not panic` can't call this package, even by number, since that line doesn't use these proofs. Write `claim never panics` on your function, or `must only panic explicitly`.
+
 ## What's only tested
 
 - That reordering the input changes nothing else, such as the order of blocks or pieces, and changes only spellings with `analyze_by`.
-- The running times. test/large.stet runs paths, stars and other awkward shapes of a million nodes, and asks millions of questions about them, by number and by id. It fails if a part takes 30 s, so it catches a quadratic step, but not a small slowdown. A random graph of a million nodes and two million edges takes about 1 s by number, and 3 to 4 s with text ids.
+- The running times. test/large.stet runs paths, stars and other awkward shapes of a million nodes, and asks millions of questions about them, by number and by id. It fails if a part takes 30 s, so it catches a step that's quadratic on those shapes, but not a small slowdown. A random graph of a million nodes and two million edges takes about 1 s by number, and 3 to 4 s with text ids.
 - Ids of other types, such as text and records.
 
 As a check on the definitions, the answers are also compared with a model that deletes and searches, on every simple graph of up to 6 nodes, and on generated graphs with parallel edges and self-loops.
