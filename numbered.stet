@@ -4,8 +4,13 @@
 
 pub module
 
+part study/by_number
+
+import ./core/amounts
+import ./core/answers
 import ./core/blocks
 import ./core/chains { Chains }
+import ./core/feed { Feed }
 import ./core/forest { Forest }
 import ./core/graph as graphs { Adjacency, Graph }
 import ./core/pieces

@@ -76,3 +76,20 @@ pub fn blocks(graph: Graph) -> List<(List<Size>, List<Size>)> {
 }
 
 fn numbers(count: Size) -> List<Size> { List<Size>.filled_by(count, number => number) }
+
+// Returns the nodes that a source reaches after a loss, in ascending order.
+pub fn supplied(graph: Graph, sources: [Size], loss: Loss) -> List<Size> {
+  var reached = List<Size>()
+  for source in sources {
+    if loss != :node(source) and not reached.has(source) {
+      reached.append(search(graph, loss, source))
+    }
+  }
+
+  reached.sorted()
+}
+
+pub fn unsupplied(graph: Graph, sources: [Size]) -> List<Size> {
+  reached = supplied(graph, sources, :nothing)
+  numbers(graph.node_count).filter(node => not reached.has(node))
+}

@@ -13,7 +13,7 @@ pub fn small_graph(pairs: [(SmallNode, SmallNode)]) -> Graph {
 }
 
 // Calls `visit` with every graph that has at most `most_parallel` edges between each two nodes.
-pub fn each_graph(node_count: Size, most_parallel: Size, visit: fn(Graph)) {
+pub fn each_graph<E>(node_count: Size, most_parallel: Size, visit: fn(Graph) fails E) fails E {
   choices = most_parallel + 1
   for code in 0..choices.pow(node_count * (node_count - 1) / 2) {
     var edges = List<Ends>(), digits = code

@@ -1,0 +1,32 @@
+// What the nodes of a supply study ask for, and which lists of demands are refused.
+
+// An amount that a node needs, which is zero or more. Several for one node add up.
+pub data Demand<NodeId: Owned> { node: NodeId, amount: Int }
+
+pub fn Demand.new(take node: NodeId, amount: Int) -> Demand<NodeId> { Demand { node, amount } }
+
+// An amount for this node was below zero.
+pub data NegativeDemand<NodeId: Owned> { id: NodeId }
+
+// All the amounts together are more than an Int holds.
+pub data TooMuchDemand {}
+
+pub NegativeDemand<NodeId: Owned + Shown> is Shown {
+  fn text(self) -> Text { "the node {@id} has a negative demand" }
+}
+
+pub TooMuchDemand is Shown {
+  fn text(self) -> Text { "the demands add up to more than {Int.max_value()}" }
+}
+
+// Once some demands have passed this, no sum of any of them can overflow.
+pub fn check(demands: [Demand<Size>]) fails NegativeDemand<Size> | TooMuchDemand {
+  if demands.filter(demand => demand.amount < 0).min_by(demand => demand.node) is some(lowest) {
+    fail NegativeDemand { id: lowest.node }
+  }
+
+  var total = 0
+  for demand in demands {
+    total = total.checked_add(demand.amount) else fail TooMuchDemand {}
+  }
+}

@@ -1,0 +1,34 @@
+// A supply study of a numbered graph: who each loss cuts off from every source.
+
+part of numbered
+
+pub type Demand = amounts.Demand<Size>
+pub type NegativeDemand = amounts.NegativeDemand<Size>
+pub type TooMuchDemand = amounts.TooMuchDemand
+pub type Unsupplied = answers.Unsupplied<Size>
+
+// What's known about one choice of sources and demands. It never changes.
+pub type Study { node_count: Size, feed: Feed, unsupplied_demand: Int }
+
+// Makes a study in linear time. Any one source can supply all that's connected to it.
+pub fn Analysis.study(self, sources: [Size], demands: [Demand]) -> Study
+    fails NegativeDemand | TooMuchDemand {
+  require every source in sources { source < @graph.node_count }
+  require every demand in demands { demand.node < @graph.node_count }
+
+  amounts.check(demands)
+  feed = Feed.of(@graph, sources)
+  unsupplied_demand =
+    demands.sum(demand => if feed.supplies(feed.position(demand.node)) { 0 } else { demand.amount })
+  Study { node_count: @graph.node_count, feed, unsupplied_demand }
+}
+
+// Returns the nodes that no source reaches even with nothing lost. It takes linear time.
+pub fn Study.unsupplied(self) -> Unsupplied {
+  var nodes = List<Size>()
+  for node in 0..@node_count {
+    if not @feed.supplies(@feed.position(node)) { nodes.push(node) }
+  }
+
+  Unsupplied { nodes, demand: @unsupplied_demand }
+}

@@ -1,0 +1,89 @@
+// Supply studies by number, against the model that deletes and searches.
+
+import random
+import sim
+import tasks
+import ../core/graph { Graph }
+import ../numbered { Demand, NegativeDemand, TooMuchDemand }
+import ./model
+import ./samples { SmallNode, each_graph, edges_of, small_graph, sparse_graph }
+
+fn demand_of(nodes: [Size], demands: [Demand]) -> Int {
+  demands.filter(demand => nodes.has(demand.node)).sum(demand => demand.amount)
+}
+
+fn expect_model_answers(graph: Graph, sources: [Size], demands: [Demand]) {
+  study = numbered.analyze(graph.node_count, graph.edges).study(sources, demands)
+  unsupplied = model.unsupplied(graph, sources)
+  expect study.unsupplied().nodes == unsupplied
+  expect study.unsupplied().demand == demand_of(unsupplied, demands)
+}
+
+// Each node's demand is a different bit, so a total says exactly whose demands are in it.
+fn expect_model_answers_for_any_sources(graph: Graph) {
+  nodes = List<Size>.filled_by(graph.node_count, node => node)
+  demands = nodes.map(node => Demand { node, amount: 1 << node })
+  for choice in 0..1 << graph.node_count {
+    expect_model_answers(graph, nodes.filter(node => ((choice >> node) & 1) == 1), demands)
+  }
+}
+
+test "every simple graph of up to 5 nodes agrees with the model, with any sources" {
+  set_time_limit(120s)
+  each_graph(each(0..=5), 1, expect_model_answers_for_any_sources)
+}
+
+test "every graph of 4 nodes with doubled edges agrees with the model, with any sources" {
+  set_time_limit(120s)
+  each_graph(4, 2, expect_model_answers_for_any_sources)
+}
+
+test "studies of small graphs agree with the model" (
+  pairs: List<(SmallNode, SmallNode)>,
+  sources: List<SmallNode>,
+  amounts: List<(SmallNode, u32)>,
+) {
+  demands = amounts.map(((node, amount)) => Demand { node, amount })
+  expect_model_answers(small_graph(pairs), sources.map(source => Size(source)), demands)
+}
+
+// Few sources leave much to cut off, and small amounts make ties.
+test "studies of sparse graphs agree with the model" (seed: u64, choices: u64) {
+  var rng = random.new(choices)
+  sources = List<Size>.filled_by(1 + rng.below(3), _ => rng.below(24))
+  demands = List.filled_by(rng.below(24), _ => Demand { node: rng.below(24), amount: rng.below(3) })
+  expect_model_answers(sparse_graph(seed, 24), sources, demands)
+}
+
+test "a negative amount is refused at its lowest node, even after a total that's too large" {
+  analysis = numbered.analyze(3, [])
+  most = Int.max_value()
+  expect analysis.study([], [Demand(2, -1), Demand(1, 5), Demand(1, -2)]) fails NegativeDemand {
+    id: 1,
+  }
+
+  expect analysis.study(
+    [],
+    [Demand(0, most), Demand(1, most), Demand(2, Int.min_value())],
+  ) fails NegativeDemand { id: 2 }
+}
+
+test "the amounts may add up to the largest Int, and no more" {
+  analysis = numbered.analyze(2, [])
+  most = Int.max_value()
+  expect analysis.study([], [Demand(0, most - 1), Demand(1, 1)]).unsupplied().demand == most
+  expect analysis.study([0], [Demand(0, most), Demand(1, 1)]) fails TooMuchDemand {}
+  expect analysis.study(
+    [0],
+    [Demand(0, most), Demand(0, most), Demand(0, 2)],
+  ) fails TooMuchDemand {}
+}
+
+test "a source or a demand can't name a node that isn't there" {
+  sim.allow_panics(2)
+  analysis = numbered.analyze(2, edges_of([(0, 1)]))
+  expect tasks.isolated(() => analysis.study([2], []).unsupplied()) fails tasks.StopReport { .. }
+  expect tasks.isolated(
+    () => analysis.study([], [Demand(0, -1), Demand(2, 0)]).unsupplied()
+  ) fails tasks.StopReport { .. }
+}
