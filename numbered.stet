@@ -9,6 +9,7 @@ part study/by_number
 import ./core/amounts
 import ./core/answers
 import ./core/blocks
+import ./core/branches { Branches }
 import ./core/chains { Chains }
 import ./core/feed { Feed }
 import ./core/forest { Forest }

@@ -40,3 +40,19 @@ pub fn Feed.position(self, node: Size) -> Size { @forest.positions[node + 1] }
 
 // Whether the node at a position is supplied with nothing lost.
 pub fn Feed.supplies(self, at: Size) -> Bool { origin < at < @forest.visits[origin].end }
+
+pub fn Feed.node_at(self, at: Size) -> Size { @forest.nodes[at] - 1 }
+
+// Whether a subtree is a *branch*, which gets its supply only through its parent.
+pub fn Feed.is_branch(self, top: Size) -> Bool {
+  @supplies(top)
+    and @forest.visits[top].parent != origin
+    and @chains.hangs_from_parent(@forest, top)
+}
+
+// If losing an edge cuts anybody off, returns the position of its end that's farther from the
+// sources. The edge then cuts off just what that end does.
+pub fn Feed.far_end(self, edge: Size) -> Size? {
+  below = @forest.lower_end(@joined.edges[edge])
+  if @supplies(below) and @chains.is_bridge(@joined, @forest, edge) { below } else { none }
+}

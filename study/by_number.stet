@@ -8,7 +8,13 @@ pub type TooMuchDemand = amounts.TooMuchDemand
 pub type Unsupplied = answers.Unsupplied<Size>
 
 // What's known about one choice of sources and demands. It never changes.
-pub type Study { node_count: Size, feed: Feed, unsupplied_demand: Int }
+pub type Study {
+  node_count: Size,
+  edge_count: Size,
+  feed: Feed,
+  branches: Branches,
+  unsupplied_demand: Int,
+}
 
 // Makes a study in linear time. Any one source can supply all that's connected to it.
 pub fn Analysis.study(self, sources: [Size], demands: [Demand]) -> Study
@@ -20,7 +26,13 @@ pub fn Analysis.study(self, sources: [Size], demands: [Demand]) -> Study
   feed = Feed.of(@graph, sources)
   unsupplied_demand =
     demands.sum(demand => if feed.supplies(feed.position(demand.node)) { 0 } else { demand.amount })
-  Study { node_count: @graph.node_count, feed, unsupplied_demand }
+  Study {
+    node_count: @graph.node_count,
+    edge_count: @graph.edges.size,
+    branches: Branches.of(feed),
+    feed,
+    unsupplied_demand,
+  }
 }
 
 // Returns the nodes that no source reaches even with nothing lost. It takes linear time.
@@ -31,4 +43,21 @@ pub fn Study.unsupplied(self) -> Unsupplied {
   }
 
   Unsupplied { nodes, demand: @unsupplied_demand }
+}
+
+// Returns the nodes that are supplied now and wouldn't be without an edge. The time is in
+// proportion to their number.
+pub fn Study.cut_off_by_edge(self, edge: Size) -> List<Size> {
+  require edge < @edge_count
+
+  far_end = @feed.far_end(edge) else return []
+  @branches.cut_off(@feed, far_end)
+}
+
+// Returns the nodes that are supplied now and wouldn't be without a node, which may be one of them.
+// The time is in proportion to their number.
+pub fn Study.cut_off_by_node(self, node: Size) -> List<Size> {
+  require node < @node_count
+
+  @branches.cut_off(@feed, @feed.position(node))
 }

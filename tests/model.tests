@@ -93,3 +93,9 @@ pub fn unsupplied(graph: Graph, sources: [Size]) -> List<Size> {
   reached = supplied(graph, sources, :nothing)
   numbers(graph.node_count).filter(node => not reached.has(node))
 }
+
+// Returns the nodes that are supplied before a loss and not after it, in ascending order.
+pub fn cut_off(graph: Graph, sources: [Size], loss: Loss) -> List<Size> {
+  after = supplied(graph, sources, loss)
+  supplied(graph, sources, :nothing).filter(node => not after.has(node))
+}

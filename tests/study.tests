@@ -17,6 +17,14 @@ fn expect_model_answers(graph: Graph, sources: [Size], demands: [Demand]) {
   unsupplied = model.unsupplied(graph, sources)
   expect study.unsupplied().nodes == unsupplied
   expect study.unsupplied().demand == demand_of(unsupplied, demands)
+
+  for edge in 0..graph.edges.size {
+    expect study.cut_off_by_edge(edge).sorted() == model.cut_off(graph, sources, :edge(edge))
+  }
+
+  for node in 0..graph.node_count {
+    expect study.cut_off_by_node(node).sorted() == model.cut_off(graph, sources, :node(node))
+  }
 }
 
 // Each node's demand is a different bit, so a total says exactly whose demands are in it.
@@ -86,4 +94,13 @@ test "a source or a demand can't name a node that isn't there" {
   expect tasks.isolated(
     () => analysis.study([], [Demand(0, -1), Demand(2, 0)]).unsupplied()
   ) fails tasks.StopReport { .. }
+}
+
+// A study has a node and edges of its own, just past the graph's, and those mustn't be answered
+// for.
+test "a question to a study can't name a node or an edge that isn't there" {
+  sim.allow_panics(2)
+  study = numbered.analyze(2, edges_of([(0, 1)])).study([0], [])
+  expect tasks.isolated(() => study.cut_off_by_edge(1)) fails tasks.StopReport { .. }
+  expect tasks.isolated(() => study.cut_off_by_node(2)) fails tasks.StopReport { .. }
 }
