@@ -14,6 +14,7 @@ import ./core/chains { Chains }
 import ./core/feed { Feed }
 import ./core/forest { Forest }
 import ./core/graph as graphs { Adjacency, Graph }
+import ./core/impacts
 import ./core/pieces
 import ./core/reach
 import ./core/separation

@@ -2,3 +2,9 @@
 
 // The nodes that have no supply with nothing lost, in ascending order, and their total demand.
 pub data Unsupplied<NodeId: Owned> { nodes: List<NodeId>, demand: Int }
+
+// How many nodes a loss cuts off, and their total demand.
+pub data Impact { demand: Int, node_count: Size }
+
+// An edge or a node in a ranking, with the impact of its loss.
+pub data Ranked<Id: Owned> { id: Id, demand: Int, node_count: Size }

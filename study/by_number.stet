@@ -6,6 +6,8 @@ pub type Demand = amounts.Demand<Size>
 pub type NegativeDemand = amounts.NegativeDemand<Size>
 pub type TooMuchDemand = amounts.TooMuchDemand
 pub type Unsupplied = answers.Unsupplied<Size>
+pub type Impact = answers.Impact
+pub type Ranked = answers.Ranked<Size>
 
 // What's known about one choice of sources and demands. It never changes.
 pub type Study {
@@ -13,6 +15,7 @@ pub type Study {
   edge_count: Size,
   feed: Feed,
   branches: Branches,
+  impacts: List<Impact>,  // For each position.
   unsupplied_demand: Int,
 }
 
@@ -30,6 +33,7 @@ pub fn Analysis.study(self, sources: [Size], demands: [Demand]) -> Study
     node_count: @graph.node_count,
     edge_count: @graph.edges.size,
     branches: Branches.of(feed),
+    impacts: impacts.of_positions(feed, demands),
     feed,
     unsupplied_demand,
   }
@@ -43,6 +47,21 @@ pub fn Study.unsupplied(self) -> Unsupplied {
   }
 
   Unsupplied { nodes, demand: @unsupplied_demand }
+}
+
+// Returns how many nodes an edge's loss cuts off, and their total demand. It takes constant time.
+pub fn Study.impact_of_edge(self, edge: Size) -> Impact {
+  require edge < @edge_count
+
+  far_end = @feed.far_end(edge) else return impacts.no_impact
+  @impacts[far_end]
+}
+
+// Returns how many nodes a node's loss cuts off, and their total demand. It takes constant time.
+pub fn Study.impact_of_node(self, node: Size) -> Impact {
+  require node < @node_count
+
+  @impacts[@feed.position(node)]
 }
 
 // Returns the nodes that are supplied now and wouldn't be without an edge. The time is in
@@ -60,4 +79,16 @@ pub fn Study.cut_off_by_node(self, node: Size) -> List<Size> {
   require node < @node_count
 
   @branches.cut_off(@feed, @feed.position(node))
+}
+
+// Ranks every edge whose loss cuts off a node: greater demand first, then more nodes, and then the
+// lower number.
+pub fn Study.worst_edges(self) -> List<Ranked> {
+  impacts.rank(List.filled_by(@edge_count, edge => @impact_of_edge(edge)), 1)
+}
+
+// Ranks every node whose loss cuts off another, in the same way.
+pub fn Study.worst_nodes(self) -> List<Ranked> {
+  // A node that cuts off any others is cut off itself, which makes two.
+  impacts.rank(List.filled_by(@node_count, node => @impact_of_node(node)), 2)
 }

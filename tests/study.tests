@@ -4,12 +4,27 @@ import random
 import sim
 import tasks
 import ../core/graph { Graph }
-import ../numbered { Demand, NegativeDemand, TooMuchDemand }
+import ../numbered { Demand, Impact, NegativeDemand, Ranked, TooMuchDemand }
 import ./model
 import ./samples { SmallNode, each_graph, edges_of, small_graph, sparse_graph }
 
 fn demand_of(nodes: [Size], demands: [Demand]) -> Int {
   demands.filter(demand => nodes.has(demand.node)).sum(demand => demand.amount)
+}
+
+fn impact_of(nodes: [Size], demands: [Demand]) -> Impact {
+  Impact { demand: demand_of(nodes, demands), node_count: nodes.size }
+}
+
+// Ranks the losses that count, given who each one cuts off.
+fn ranking(lists: [List<Size>], demands: [Demand], counts: fn(Size) -> Bool) -> List<Ranked> {
+  entries = List.filled_by(lists.size, id => {
+    Ranked { id, demand: demand_of(lists[id], demands), node_count: lists[id].size }
+  })
+
+  entries
+    .filter(entry => counts(entry.id))
+    .sorted_by(entry => (-entry.demand, -entry.node_count, entry.id))
 }
 
 fn expect_model_answers(graph: Graph, sources: [Size], demands: [Demand]) {
@@ -18,13 +33,21 @@ fn expect_model_answers(graph: Graph, sources: [Size], demands: [Demand]) {
   expect study.unsupplied().nodes == unsupplied
   expect study.unsupplied().demand == demand_of(unsupplied, demands)
 
-  for edge in 0..graph.edges.size {
-    expect study.cut_off_by_edge(edge).sorted() == model.cut_off(graph, sources, :edge(edge))
+  by_edge = List.filled_by(graph.edges.size, edge => model.cut_off(graph, sources, :edge(edge)))
+  for edge, nodes in by_edge {
+    expect study.cut_off_by_edge(edge).sorted() == nodes
+    expect study.impact_of_edge(edge) == impact_of(nodes, demands)
   }
 
-  for node in 0..graph.node_count {
-    expect study.cut_off_by_node(node).sorted() == model.cut_off(graph, sources, :node(node))
+  by_node = List.filled_by(graph.node_count, node => model.cut_off(graph, sources, :node(node)))
+  for node, nodes in by_node {
+    expect study.cut_off_by_node(node).sorted() == nodes
+    expect study.impact_of_node(node) == impact_of(nodes, demands)
   }
+
+  expect study.worst_edges() == ranking(by_edge, demands, edge => not by_edge[edge].is_empty())
+  expect study.worst_nodes()
+    == ranking(by_node, demands, node => by_node[node].any(other => other != node))
 }
 
 // Each node's demand is a different bit, so a total says exactly whose demands are in it.
@@ -99,8 +122,10 @@ test "a source or a demand can't name a node that isn't there" {
 // A study has a node and edges of its own, just past the graph's, and those mustn't be answered
 // for.
 test "a question to a study can't name a node or an edge that isn't there" {
-  sim.allow_panics(2)
+  sim.allow_panics(4)
   study = numbered.analyze(2, edges_of([(0, 1)])).study([0], [])
+  expect tasks.isolated(() => study.impact_of_edge(1)) fails tasks.StopReport { .. }
+  expect tasks.isolated(() => study.impact_of_node(2)) fails tasks.StopReport { .. }
   expect tasks.isolated(() => study.cut_off_by_edge(1)) fails tasks.StopReport { .. }
   expect tasks.isolated(() => study.cut_off_by_node(2)) fails tasks.StopReport { .. }
 }
