@@ -15,6 +15,7 @@ import ./core/feed { Feed }
 import ./core/forest { Forest }
 import ./core/graph as graphs { Adjacency, Graph }
 import ./core/impacts
+import ./core/lifelines { Lifelines }
 import ./core/pieces
 import ./core/reach
 import ./core/separation

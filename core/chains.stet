@@ -68,7 +68,7 @@ fn Chains.climb(edit self, graph: Graph, forest: Forest, start: Size, below: Siz
 }
 
 // Whether a chain holds the edge from a position to its parent.
-fn Chains.covers(self, at: Size) -> Bool { @starts[at] < at }
+pub fn Chains.covers(self, at: Size) -> Bool { @starts[at] < at }
 
 // The bridges are the edges that are in a tree and in no chain.
 pub fn Chains.is_bridge(self, graph: Graph, forest: Forest, edge: Size) -> Bool {

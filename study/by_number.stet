@@ -8,6 +8,7 @@ pub type TooMuchDemand = amounts.TooMuchDemand
 pub type Unsupplied = answers.Unsupplied<Size>
 pub type Impact = answers.Impact
 pub type Ranked = answers.Ranked<Size>
+pub type Dependencies = answers.Dependencies<Size, Size>
 
 // What's known about one choice of sources and demands. It never changes.
 pub type Study {
@@ -15,6 +16,7 @@ pub type Study {
   edge_count: Size,
   feed: Feed,
   branches: Branches,
+  lifelines: Lifelines,
   impacts: List<Impact>,  // For each position.
   unsupplied_demand: Int,
 }
@@ -33,6 +35,7 @@ pub fn Analysis.study(self, sources: [Size], demands: [Demand]) -> Study
     node_count: @graph.node_count,
     edge_count: @graph.edges.size,
     branches: Branches.of(feed),
+    lifelines: Lifelines.of(feed),
     impacts: impacts.of_positions(feed, demands),
     feed,
     unsupplied_demand,
@@ -91,4 +94,12 @@ pub fn Study.worst_edges(self) -> List<Ranked> {
 pub fn Study.worst_nodes(self) -> List<Ranked> {
   // A node that cuts off any others is cut off itself, which makes two.
   impacts.rank(List.filled_by(@node_count, node => @impact_of_node(node)), 2)
+}
+
+// Returns the edges and the other nodes whose loss would cut off a node, each nearest first. The
+// time is in proportion to their number.
+pub fn Study.dependencies(self, node: Size) -> Dependencies {
+  require node < @node_count
+
+  @lifelines.dependencies(@feed, @feed.position(node))
 }

@@ -75,7 +75,7 @@ pub fn blocks(graph: Graph) -> List<(List<Size>, List<Size>)> {
   found.sorted()
 }
 
-fn numbers(count: Size) -> List<Size> { List<Size>.filled_by(count, number => number) }
+pub fn numbers(count: Size) -> List<Size> { List<Size>.filled_by(count, number => number) }
 
 // Returns the nodes that a source reaches after a loss, in ascending order.
 pub fn supplied(graph: Graph, sources: [Size], loss: Loss) -> List<Size> {
@@ -98,4 +98,22 @@ pub fn unsupplied(graph: Graph, sources: [Size]) -> List<Size> {
 pub fn cut_off(graph: Graph, sources: [Size], loss: Loss) -> List<Size> {
   after = supplied(graph, sources, loss)
   supplied(graph, sources, :nothing).filter(node => not after.has(node))
+}
+
+// Returns the fewest edges that lead from one node to another that's connected to it.
+pub fn distance(graph: Graph, start: Size, goal: Size) -> Size {
+  var reached: List<Size> = [start]
+  for steps in 0..graph.node_count {
+    if reached.has(goal) { return steps }
+    for ends in graph.edges.filter(ends => reached.has(ends.a) or reached.has(ends.b)) {
+      reached.push_unique(ends.a)
+      reached.push_unique(ends.b)
+    }
+  }
+
+  panic("{start} isn't connected to {goal}")
+}
+
+pub fn distance_to_edge(graph: Graph, start: Size, edge: Size) -> Size {
+  min(distance(graph, start, graph.edges[edge].a), distance(graph, start, graph.edges[edge].b))
 }

@@ -45,6 +45,14 @@ fn expect_model_answers(graph: Graph, sources: [Size], demands: [Demand]) {
     expect study.impact_of_node(node) == impact_of(nodes, demands)
   }
 
+  for node in 0..graph.node_count {
+    on = study.dependencies(node)
+    edges = model.numbers(by_edge.size).filter(edge => by_edge[edge].has(node))
+    nodes = model.numbers(by_node.size).filter(other => other != node and by_node[other].has(node))
+    expect on.edges == edges.sorted_by(edge => model.distance_to_edge(graph, node, edge))
+    expect on.nodes == nodes.sorted_by(other => model.distance(graph, node, other))
+  }
+
   expect study.worst_edges() == ranking(by_edge, demands, edge => not by_edge[edge].is_empty())
   expect study.worst_nodes()
     == ranking(by_node, demands, node => by_node[node].any(other => other != node))
@@ -52,7 +60,7 @@ fn expect_model_answers(graph: Graph, sources: [Size], demands: [Demand]) {
 
 // Each node's demand is a different bit, so a total says exactly whose demands are in it.
 fn expect_model_answers_for_any_sources(graph: Graph) {
-  nodes = List<Size>.filled_by(graph.node_count, node => node)
+  nodes = model.numbers(graph.node_count)
   demands = nodes.map(node => Demand { node, amount: 1 << node })
   for choice in 0..1 << graph.node_count {
     expect_model_answers(graph, nodes.filter(node => ((choice >> node) & 1) == 1), demands)
@@ -122,10 +130,11 @@ test "a source or a demand can't name a node that isn't there" {
 // A study has a node and edges of its own, just past the graph's, and those mustn't be answered
 // for.
 test "a question to a study can't name a node or an edge that isn't there" {
-  sim.allow_panics(4)
+  sim.allow_panics(5)
   study = numbered.analyze(2, edges_of([(0, 1)])).study([0], [])
   expect tasks.isolated(() => study.impact_of_edge(1)) fails tasks.StopReport { .. }
   expect tasks.isolated(() => study.impact_of_node(2)) fails tasks.StopReport { .. }
   expect tasks.isolated(() => study.cut_off_by_edge(1)) fails tasks.StopReport { .. }
   expect tasks.isolated(() => study.cut_off_by_node(2)) fails tasks.StopReport { .. }
+  expect tasks.isolated(() => study.dependencies(2)) fails tasks.StopReport { .. }
 }
