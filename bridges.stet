@@ -1,13 +1,16 @@
 // Finds the single points of failure in an undirected graph: the bridges and the cut nodes. It also
 // builds each component's tree of blocks, and lists the pieces that any one removal would leave.
+// Given sources and demands, it says who each loss cuts off, which is in study/by_id.stet.
 //
 // This module works with your own ids, which it sorts and numbers. If your nodes and edges are
 // already numbered from 0, the module `numbered` gives the same answers without that step.
 
 pub module
 
-part core/id_rules, core/proofs/ids, core/proofs/order
+part core/id_rules, core/proofs/ids, core/proofs/order, study/by_id
 
+import ./core/amounts
+import ./core/answers
 import ./core/blocks
 import ./core/flips
 import ./core/graph { Graph }

@@ -1,4 +1,5 @@
 // The analysis of a graph whose nodes and edges are already numbered from 0. It takes linear time.
+// Its supply studies are in study/by_number.stet.
 //
 // As with an index into a list, it's a panic to give a number that's out of range.
 

@@ -6,12 +6,12 @@ pub data Demand<NodeId: Owned> { node: NodeId, amount: Int }
 pub fn Demand.new(take node: NodeId, amount: Int) -> Demand<NodeId> { Demand { node, amount } }
 
 // An amount for this node was below zero.
-pub data NegativeDemand<NodeId: Owned> { id: NodeId }
+pub data NegativeDemand { id: Size }
 
 // All the amounts together are more than an Int holds.
 pub data TooMuchDemand {}
 
-pub NegativeDemand<NodeId: Owned + Shown> is Shown {
+pub NegativeDemand is Shown {
   fn text(self) -> Text { "the node {@id} has a negative demand" }
 }
 
@@ -20,7 +20,7 @@ pub TooMuchDemand is Shown {
 }
 
 // Once some demands have passed this, no sum of any of them can overflow.
-pub fn check(demands: [Demand<Size>]) fails NegativeDemand<Size> | TooMuchDemand {
+pub fn check(demands: [Demand<Size>]) fails NegativeDemand | TooMuchDemand {
   if demands.filter(demand => demand.amount < 0).min_by(demand => demand.node) is some(lowest) {
     fail NegativeDemand { id: lowest.node }
   }

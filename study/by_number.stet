@@ -3,7 +3,7 @@
 part of numbered
 
 pub type Demand = amounts.Demand<Size>
-pub type NegativeDemand = amounts.NegativeDemand<Size>
+pub type NegativeDemand = amounts.NegativeDemand
 pub type TooMuchDemand = amounts.TooMuchDemand
 pub type Unsupplied = answers.Unsupplied<Size>
 pub type Impact = answers.Impact
@@ -19,6 +19,10 @@ pub type Study {
   lifelines: Lifelines,
   impacts: List<Impact>,  // For each position.
   unsupplied_demand: Int,
+}
+
+internal fn Study.has_counts(self, node_count: Size, edge_count: Size) -> Bool {
+  @node_count == node_count and @edge_count == edge_count
 }
 
 // Makes a study in linear time. Any one source can supply all that's connected to it.
