@@ -1,7 +1,7 @@
 // These give the package ids of their own, as another program would.
 
 import random
-import ../bridges { Block, BlockTree, DuplicateEdge, Edge, Link, UnknownEdge, UnknownNode }
+import ../bridges { Block, BlockTree, Demand, DuplicateEdge, Edge, Link, UnknownEdge, UnknownNode }
 import ../core/graph { Graph }
 import ./model
 import ./samples { SmallNode, small_graph, sparse_graph }
@@ -39,6 +39,37 @@ test "answers by id agree with deleting and searching" (pairs: List<(SmallNode, 
     pieces = model.pieces(graph, :node(node), node)
     expect in_order(analysis.pieces_without_node(name(node))) == pieces.map(names).sorted()
     expect analysis.is_cut_node(name(node)) == (pieces.size > 1)
+  }
+}
+
+test "a study by id agrees with deleting and searching" (seed: u64, choices: u64) {
+  graph = sparse_graph(seed, 24)
+  var rng = random.new(choices)
+  sources = List<Size>.filled_by(rng.below(4), _ => rng.below(24))
+  demands = List.filled_by(24, node => Demand(name(node), 1 << node))
+  analysis = bridges.analyze(named_edges(graph), nodes: demands.map(demand => demand.node))
+  study = analysis.study(sources.map(name), demands)
+  expect study.unsupplied().nodes == names(model.unsupplied(graph, sources))
+
+  for edge in 0..graph.edges.size {
+    nodes = model.cut_off(graph, sources, :edge(edge))
+    expect study.cut_off_by_edge(-edge).sorted() == names(nodes)
+    expect study.impact_of_edge(-edge).demand == nodes.sum(node => 1 << node)
+    expect study.worst_edges().any(entry => entry.id == -edge) == (nodes.size > 0)
+    for node in 0..24 {
+      expect study.dependencies(name(node)).edges.has(-edge) == nodes.has(node)
+    }
+  }
+
+  for lost in 0..24 {
+    nodes = model.cut_off(graph, sources, :node(lost))
+    expect study.cut_off_by_node(name(lost)).sorted() == names(nodes)
+    expect study.impact_of_node(name(lost)).demand == nodes.sum(node => 1 << node)
+    expect study.worst_nodes().any(entry => entry.id == name(lost)) == (nodes.size > 1)
+    for node in 0..24 {
+      depends = node != lost and nodes.has(node)
+      expect study.dependencies(name(node)).nodes.has(name(lost)) == depends
+    }
   }
 }
 
