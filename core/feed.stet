@@ -50,9 +50,6 @@ pub fn Feed.is_branch(self, top: Size) -> Bool {
     and @chains.hangs_from_parent(@forest, top)
 }
 
-// Whether a subtree is a branch that gets its supply only through the edge to its parent.
-pub fn Feed.hangs_by_bridge(self, top: Size) -> Bool { @is_branch(top) and not @chains.covers(top) }
-
 // If losing an edge cuts anybody off, returns the position of its end that's farther from the
 // sources. The edge then cuts off just what that end does.
 pub fn Feed.far_end(self, edge: Size) -> Size? {
