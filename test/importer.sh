@@ -12,7 +12,7 @@ cd "$program"
 cp "$package/package.stet" .
 mkdir src
 cat > src/main.stet <<'END'
-import graphs/bridges { Edge }
+import graphs/bridges { Demand, Edge, NegativeDemand, TooMuchDemand, UnknownNode }
 
 // Both comparisons can panic on ids that this graph doesn't have.
 data Spot { x: F64, tags: Map<Text, Int> }
@@ -49,9 +49,31 @@ fn main() -> u8 {
   ]
 
   Console.print("{counts}")
+
+  study = path.study([spot(1.0)], [Demand(spot(3.0), 7)]) catch e {
+    return match e {
+      UnknownNode { .. } => 2
+      NegativeDemand { .. } => 3
+      TooMuchDemand {} => 4
+    }
+  }
+
+  figures = [
+    study.unsupplied().demand,
+    study.impact_of_edge(:leaf(1)).demand catch _ { return 1 },
+    study.impact_of_node(spot(1.0)).node_count catch _ { return 1 },
+    study.cut_off_by_edge(:leaf(2)).size catch _ { return 1 },
+    study.cut_off_by_node(spot(2.0)).size catch _ { return 1 },
+    study.worst_edges().size,
+    study.worst_nodes().size,
+    study.dependencies(spot(3.0)).edges.size catch _ { return 1 },
+  ]
+
+  Console.print("{figures}")
   0
 }
 END
 stet add "$package" graphs/bridges
 stet prove --thorough
-test "$(stet run src/main.stet)" = "[2, 1, 1, 2, 1, 2, 1]"
+test "$(stet run src/main.stet)" = "[2, 1, 1, 2, 1, 2, 1]
+[0, 7, 3, 1, 2, 2, 2, 2]"
