@@ -1,6 +1,6 @@
 # bridges
 
-Finds the single points of failure in an undirected graph: each *bridge* (an edge) and *cut node* whose loss would split it. It also builds each component's tree of blocks and cut nodes, and lists the pieces that any one removal would leave. It uses Schmidt's chain decomposition. Disconnected graphs, parallel edges and self-loops are all fine.
+Finds the single points of failure in an undirected graph: each *bridge* (an edge) and *cut node* whose loss would split it. It also builds each component's tree of blocks and cut nodes, and lists the pieces that any one removal would leave. Given sources and demands, it says who each loss cuts off, and ranks the losses. It uses Schmidt's chain decomposition. Disconnected graphs, parallel edges and self-loops are all fine.
 
 Add it to your program with `stet add PATH/TO/THIS/FOLDER graphs/bridges`.
 
@@ -25,7 +25,7 @@ fn main() {
 }
 ```
 
-demo/main.stet is a longer example, which reports who loses water when a pipe bursts.
+demo/main.stet is a longer example, which reports who loses water when a pipe bursts in a town with two sources.
 
 ## Giving it a graph
 
@@ -55,6 +55,49 @@ A *block* is a largest connected part that no single node's loss would split.
 - A bridge and its two ends are a block. So are two nodes with parallel edges, if no other cycle holds them both. A parallel edge is never a bridge.
 - A node with no neighbors is a block with no edges.
 - A self-loop is in no block, and is never a bridge. So the cut nodes are exactly the nodes that are in several blocks.
+
+## Who loses supply
+
+A *supply study* is made from an analysis, a list of sources and a list of demands. The analysis stays usable for other studies.
+
+```stet
+import graphs/bridges { Demand, Edge }
+
+fn main() {
+  pipes: List<Edge<Text, Int>> = [
+    Edge(1, "well", "mill"),
+    Edge(2, "spring", "mill"),
+    Edge(3, "mill", "inn"),
+    Edge(4, "inn", "farm"),
+  ]
+
+  analysis = bridges.analyze(pipes)
+  study = analysis.study(["well", "spring"], [Demand("inn", 10), Demand("farm", 5)])
+  for pipe in study.worst_edges() {
+    dry = study.cut_off_by_edge(pipe.id).sorted().join(" ")
+    Console.print("{pipe.id}: {pipe.demand}, {dry}")  // "3: 15, farm inn", and then "4: 5, farm"
+  }
+
+  Console.print(study.dependencies("farm").nodes.join(" "))  // inn mill
+}
+```
+
+A node is *supplied* if it's a source or is connected to one. A loss *cuts off* the nodes that were supplied before it and aren't afterward. A lost node supplies nobody, even if it's a source, and is itself cut off if it was supplied. There may be no sources, and repeats do no harm. An amount is an `Int` of zero or more, and several for one node add up.
+
+| Method | Answer | Time, once an id is found |
+|-|-|-|
+| `unsupplied()` | The `nodes` that have no supply with nothing lost, in ascending order, and their total `demand`. | Linear |
+| `impact_of_edge(edge)`, `impact_of_node(node)` | The total `demand` and the `node_count` that its loss cuts off. | Constant |
+| `cut_off_by_edge(edge)`, `cut_off_by_node(node)` | Those nodes, each once and not sorted. | In proportion to the nodes listed |
+| `worst_edges()`, `worst_nodes()` | The `id`, `demand` and `node_count` of every edge that cuts off a node, or of every node that cuts off another. Greater demand comes first, then more nodes, then the lower id. | Linear, and a sort |
+| `dependencies(node)` | The `edges` and the other `nodes` whose loss would cut it off, each from the nearest to the farthest. | In proportion to what's listed |
+
+Ids are matched by the analysis's comparison, and answers use its spellings. Once they're found, making a study takes linear time, which includes a copy of the analysis's ids. It fails for the first of these that applies:
+1. `UnknownNode`, with the lowest id that a source or a demand names and the graph doesn't have.
+2. `NegativeDemand`, with the `id` of the lowest node that has a negative amount, even if others outweigh it.
+3. `TooMuchDemand`, if all the amounts together are more than `Int.max_value()`.
+
+An analysis from `numbered` has `study` too, with the same methods and its own `Demand`, `NegativeDemand` and `TooMuchDemand`. There a number that's out of range is a panic.
 
 ## What's proved
 

@@ -1,9 +1,7 @@
-// A planner's report on a small water network: who goes dry if one pipe bursts or one junction
-// fails.
+// A planner's report on a small water network with two sources: who goes dry if one pipe bursts or
+// one junction fails.
 
-import bridges { Edge }
-
-const source = "Reservoir"
+import bridges { Demand, Edge }
 
 fn network() -> List<Edge<Text, Int>> {
   [
@@ -17,23 +15,32 @@ fn network() -> List<Edge<Text, Int>> {
     // One pipe climbs the hill.
     Edge(6, "School", "Hilltop"),
     Edge(7, "Hilltop", "Farm"),
+    // A spring feeds the ring from the other side.
+    Edge(8, "Spring", "Market"),
   ]
 }
 
-// Names everyone who's in a piece without the source.
-fn gone_dry(pieces: [List<Text>]) -> Text {
-  pieces.filter(piece => not piece.has(source)).flat_map(piece => piece).sorted().join(", ")
+fn demands() -> List<Demand<Text>> {
+  [Demand("Market", 40), Demand("School", 25), Demand("Hilltop", 10), Demand("Farm", 5)]
 }
+
+fn names(nodes: [Text]) -> Text { nodes.sorted().join(", ") }
 
 fn main() {
   analysis = bridges.analyze(network())
-  for pipe in analysis.bridges() {
-    Console.print("If pipe {pipe} bursts: {gone_dry(analysis.pieces_without_edge(pipe))}")
+  study = analysis.study(["Reservoir", "Spring"], demands())
+  for pipe in study.worst_edges() {
+    dry = names(study.cut_off_by_edge(pipe.id))
+    Console.print("If pipe {pipe.id} bursts, a demand of {pipe.demand} goes unmet: {dry}")
   }
 
-  for junction in analysis.cut_nodes() {
-    Console.print("If {junction} fails: {gone_dry(analysis.pieces_without_node(junction))}")
+  for junction in study.worst_nodes() {
+    dry = names(study.cut_off_by_node(junction.id))
+    Console.print("If {junction.id} fails, a demand of {junction.demand} goes unmet: {dry}")
   }
+
+  farm = study.dependencies("Farm")
+  Console.print("Farm depends on the pipes {farm.edges}, and on {farm.nodes.join(", ")}")
 
   for tree in analysis.block_trees() {
     for link in tree.links {
