@@ -12,7 +12,7 @@ import ./core/answers
 import ./core/blocks
 import ./core/branches { Branches }
 import ./core/chains { Chains }
-import ./core/feed { Feed }
+import ./core/feed as feeds { Feed }
 import ./core/forest { Forest }
 import ./core/graph as graphs { Adjacency, Graph }
 import ./core/impacts
@@ -20,6 +20,7 @@ import ./core/lifelines { Lifelines }
 import ./core/pieces
 import ./core/reach
 import ./core/separation
+import ./core/supply_rules { Network }
 
 pub type Ends = graphs.Ends
 pub type Block = blocks.Block<Size, Size>

@@ -3,7 +3,11 @@
 // An amount that a node needs, which is zero or more. Several for one node add up.
 pub data Demand<NodeId: Owned> { node: NodeId, amount: Int }
 
-pub fn Demand.new(take node: NodeId, amount: Int) -> Demand<NodeId> { Demand { node, amount } }
+pub fn Demand.new(take node: NodeId, amount: Int) -> Demand<NodeId> {
+  claim identical(result.node, node) and result.amount == amount
+
+  Demand { node, amount }
+}
 
 // An amount for this node was below zero.
 pub data NegativeDemand { id: Size }
@@ -21,6 +25,11 @@ pub TooMuchDemand is Shown {
 
 // Once some demands have passed this, no sum of any of them can overflow.
 pub fn check(demands: [Demand<Size>]) fails NegativeDemand | TooMuchDemand {
+  claim succeeds == are_allowed(demands)
+  claim if fails NegativeDemand { id } { is_lowest_negative(id, demands) }
+  claim if fails TooMuchDemand {} { not has_negative(demands) }
+  claim never panics
+
   if demands.filter(demand => demand.amount < 0).min_by(demand => demand.node) is some(lowest) {
     fail NegativeDemand { id: lowest.node }
   }
@@ -29,4 +38,17 @@ pub fn check(demands: [Demand<Size>]) fails NegativeDemand | TooMuchDemand {
   for demand in demands {
     total = total.checked_add(demand.amount) else fail TooMuchDemand {}
   }
+}
+
+pub spec fn has_negative<NodeId: Copy + Owned>(demands: [Demand<NodeId>]) -> Bool {
+  any demand in demands { demand.amount < 0 }
+}
+
+pub spec fn are_allowed<NodeId: Copy + Owned>(demands: [Demand<NodeId>]) -> Bool {
+  not has_negative(demands) and demands.sum(demand => demand.amount) <= Int.max_value()
+}
+
+pub spec fn is_lowest_negative(node: Int, demands: [Demand<Size>]) -> Bool {
+  (any demand in demands { demand.node == node and demand.amount < 0 })
+    and every demand in demands { demand.node >= node or demand.amount >= 0 }
 }

@@ -126,3 +126,18 @@ pub spec fn Feed.falls_with(self, at: Int, lost: Int) -> Bool {
 pub spec fn Feed.is_in_branch(self, at: Int, parent: Int, limit: Int) -> Bool {
   any top in 0..limit { @is_branch_of(top, parent) and @forest.is_under(at, top) }
 }
+
+// Whether some nodes are in the graph and in order of position, so that none is repeated.
+pub spec fn Feed.ascends(self, nodes: [Size]) -> Bool {
+  every i, node in nodes {
+    node < @joined.node_count - 1
+      and every earlier in 0..i { @place(nodes[earlier]) < @place(node) }
+  }
+}
+
+// Whether a loss cuts off just the nodes that fall with a position. None fall with the origin's.
+pub spec fn Feed.stands_for(self, network: Network, loss: Loss, lost: Int) -> Bool {
+  every node in 0..network.graph.node_count {
+    network.cuts_off(loss, node) == @falls_with(@place(node), lost)
+  }
+}

@@ -24,3 +24,17 @@ pub spec fn Network.are_cut_off(self, loss: Loss, nodes: [Size]) -> Bool {
     and (every node in nodes { node < @graph.node_count })
     and every node in 0..@graph.node_count { nodes.has(node) == @cuts_off(loss, node) }
 }
+
+// Whether these are the total demand and the number of the nodes that a loss cuts off.
+pub spec fn Network.are_figures(self, loss: Loss, demand: Int, node_count: Int) -> Bool {
+  demand == @demands.sum(each => if @cuts_off(loss, each.node) { each.amount } else { 0 })
+    and node_count == range_list(0, @graph.node_count).count(node => @cuts_off(loss, node))
+}
+
+pub spec fn Network.unsupplied_nodes(self) -> [Int] {
+  range_list(0, @graph.node_count).filter(node => not @supplies(:nothing, node))
+}
+
+pub spec fn Network.unsupplied_demand(self) -> Int {
+  @demands.sum(each => if @supplies(:nothing, each.node) { 0 } else { each.amount })
+}

@@ -207,3 +207,29 @@ pub proof fn all_fall(feed: Feed, top: Int, at: Int) {
     }
   }
 }
+
+pub proof fn node_stands(feed: Feed, network: Network, lost: Int) {
+  require feed.is_of(network) and 0 <= lost < network.graph.node_count
+  claim feed.stands_for(network, :node(lost), feed.place(lost)) by {
+    prove every node in 0..network.graph.node_count {
+      network.cuts_off(:node(lost), node) == feed.falls_with(feed.place(node), feed.place(lost))
+    } by {
+      node_test(feed, network, lost, node)
+    }
+  }
+}
+
+pub proof fn far_end_stands(feed: Feed, network: Network, edge: Int) {
+  require feed.is_of(network) and 0 <= edge < network.graph.edges.size
+
+  spec below = feed.forest.lower_end(feed.joined.edges[edge])
+  spec lost = if feed.hangs_by(below, edge) { below } else { origin }
+  claim feed.stands_for(network, :edge(edge), lost)
+
+  prove every node in 0..network.graph.node_count {
+    network.cuts_off(:edge(edge), node) == feed.falls_with(feed.place(node), lost)
+  } by {
+    edge_test(feed, network, edge, node)
+    if feed.hangs_by(below, edge) { all_fall(feed, below, feed.place(node)) }
+  }
+}
