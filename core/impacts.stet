@@ -4,9 +4,9 @@ part proofs/impacts
 
 import ./amounts { Demand, are_allowed }
 import ./answers { Impact, Ranked }
-import ./feed { Feed, origin }
+import ./feed as feeds { Feed, origin }
 import ./reach { Loss }
-import ./supply_rules { Network }
+import ./supply_rules { Network, is_worst_first }
 
 pub const no_impact = Impact { demand: 0, node_count: 0 }
 
@@ -90,8 +90,15 @@ pub fn unsupplied_demand(feed: Feed, demands: [Demand<Size>]) -> Int {
 
 // Ranks the losses that cut off at least `least_count` nodes, given the impact of each by number.
 pub fn rank(impacts: [Impact], least_count: Size) -> List<Ranked<Size>> {
+  claim is_worst_first(result) and are_entries(result, impacts, least_count, impacts.size)
+  claim never panics
+  claim terminates
+
   var ranking = List<Ranked<Size>>()
   for id, impact in impacts {
+    invariant are_entries(ranking, impacts, least_count, id)
+    invariant ranking.all_distinct(entry => entry.id)
+
     if impact.node_count >= least_count {
       ranking.push(Ranked { id, demand: impact.demand, node_count: impact.node_count })
     }
@@ -105,6 +112,25 @@ fn is_worse(a: Ranked<Size>, b: Ranked<Size>) -> Bool {
   if a.demand != b.demand { return a.demand > b.demand }
   if a.node_count != b.node_count { return a.node_count > b.node_count }
   a.id < b.id
+}
+
+// Whether there's an entry for just those of the first `done` impacts that have enough nodes.
+pub spec fn are_entries(
+  entries: [Ranked<Size>],
+  impacts: [Impact],
+  least_count: Int,
+  done: Int,
+) -> Bool {
+  done <= impacts.size
+    and (every entry in entries {
+      entry.id < done
+        and entry.demand == impacts[entry.id].demand
+        and entry.node_count == impacts[entry.id].node_count
+        and entry.node_count >= least_count
+    })
+    and every id in 0..done {
+      impacts[id].node_count < least_count or any entry in entries { entry.id == id }
+    }
 }
 
 pub spec fn can_weigh(feed: Feed, demands: [Demand<Size>]) -> Bool {

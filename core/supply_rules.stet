@@ -2,6 +2,7 @@
 // sources that remain. These know nothing of how the answers are found. None of this is compiled.
 
 import ./amounts { Demand }
+import ./answers { Ranked }
 import ./graph { Graph }
 import ./reach { Loss, connects }
 
@@ -37,4 +38,43 @@ pub spec fn Network.unsupplied_nodes(self) -> [Int] {
 
 pub spec fn Network.unsupplied_demand(self) -> Int {
   @demands.sum(each => if @supplies(:nothing, each.node) { 0 } else { each.amount })
+}
+
+// Whether a ranking has just the edges that cut off a node, with their figures.
+pub spec fn Network.ranks_edges(self, ranking: [Ranked<Size>]) -> Bool {
+  is_worst_first(ranking)
+    and (every entry in ranking {
+      entry.id < @graph.edges.size and @are_figures(:edge(entry.id), entry.demand, entry.node_count)
+    })
+    and every edge in 0..@graph.edges.size {
+      (any entry in ranking { entry.id == edge })
+        == any node in 0..@graph.node_count { @cuts_off(:edge(edge), node) }
+    }
+}
+
+// Whether a ranking has just the nodes that cut off another, with their figures.
+pub spec fn Network.ranks_nodes(self, ranking: [Ranked<Size>]) -> Bool {
+  is_worst_first(ranking)
+    and (every entry in ranking {
+      entry.id < @graph.node_count and @are_figures(:node(entry.id), entry.demand, entry.node_count)
+    })
+    and every lost in 0..@graph.node_count {
+      (any entry in ranking { entry.id == lost })
+        == any node in 0..@graph.node_count { node != lost and @cuts_off(:node(lost), node) }
+    }
+}
+
+// Greater demand comes first, then more nodes, then the lower id. No id is there twice.
+pub spec fn is_worst_first(ranking: [Ranked<Size>]) -> Bool {
+  every i, later in ranking {
+    every j in 0..i {
+      earlier = ranking[j]
+      earlier.id != later.id
+        and earlier.demand >= later.demand
+        and if earlier.demand == later.demand {
+          earlier.node_count > later.node_count
+            or (earlier.node_count == later.node_count and earlier.id < later.id)
+        }
+    }
+  }
 }

@@ -138,13 +138,36 @@ pub fn Study.cut_off_by_node(self, node: Size) -> List<Size> {
 // Ranks every edge whose loss cuts off a node: greater demand first, then more nodes, and then the
 // lower number.
 pub fn Study.worst_edges(self) -> List<Ranked> {
-  impacts.rank(List.filled_by(@edge_count, edge => @impact_of_edge(edge)), 1)
+  claim @network.ranks_edges(result)
+  claim never panics
+  claim terminates
+
+  by_edge = List.filled_by(@edge_count, edge => @impact_of_edge(edge))
+  prove every edge, impact in by_edge {
+    (impact.node_count >= 1) == any node in 0..@node_count { @network.cuts_off(:edge(edge), node) }
+  } by {
+    impacts.counts_any(@network, edge, impact.demand, impact.node_count)
+  }
+
+  impacts.rank(by_edge, 1)
 }
 
 // Ranks every node whose loss cuts off another, in the same way.
 pub fn Study.worst_nodes(self) -> List<Ranked> {
+  claim @network.ranks_nodes(result)
+  claim never panics
+  claim terminates
+
+  by_node = List.filled_by(@node_count, node => @impact_of_node(node))
+  prove every lost, impact in by_node {
+    (impact.node_count >= 2)
+      == any node in 0..@node_count { node != lost and @network.cuts_off(:node(lost), node) }
+  } by {
+    impacts.counts_another(@feed, @network, lost, impact.demand, impact.node_count)
+  }
+
   // A node that cuts off any others is cut off itself, which makes two.
-  impacts.rank(List.filled_by(@node_count, node => @impact_of_node(node)), 2)
+  impacts.rank(by_node, 2)
 }
 
 // Returns the edges and the other nodes whose loss would cut off a node, each nearest first. The

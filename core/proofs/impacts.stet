@@ -146,3 +146,35 @@ pub proof fn are_figures(feed: Feed, network: Network, impacts: [Impact], loss: 
   claim network.are_figures(loss, impacts[lost].demand, impacts[lost].node_count)
   claim if lost == origin { network.are_figures(loss, 0, 0) }
 }
+
+// An edge's count is at least one just when it cuts off a node.
+pub proof fn counts_any(network: Network, edge: Int, demand: Int, node_count: Int) {
+  require network.are_figures(:edge(edge), demand, node_count)
+  claim (node_count >= 1)
+    == any node in 0..network.graph.node_count { network.cuts_off(:edge(edge), node) }
+
+  count_range(range_list(0, network.graph.node_count), node => network.cuts_off(:edge(edge), node))
+}
+
+// A node's count is at least two just when it cuts off another.
+pub proof fn counts_another(feed: Feed, network: Network, lost: Int, demand: Int, node_count: Int) {
+  require feed.is_of(network) and 0 <= lost < network.graph.node_count
+  require network.are_figures(:node(lost), demand, node_count)
+
+  spec cuts_another = any node in 0..network.graph.node_count {
+    node != lost and network.cuts_off(:node(lost), node)
+  }
+
+  claim (node_count >= 2) == cuts_another
+
+  feeds.node_stands(feed, network, lost)
+  prove if cuts_another { network.cuts_off(:node(lost), lost) }
+  nodes = range_list(0, network.graph.node_count)
+  count_range(nodes, node => node != lost and network.cuts_off(:node(lost), node))
+  count_differs_at(
+    nodes,
+    lost,
+    node => network.cuts_off(:node(lost), node),
+    node => node != lost and network.cuts_off(:node(lost), node),
+  )
+}
