@@ -78,3 +78,29 @@ pub spec fn is_worst_first(ranking: [Ranked<Size>]) -> Bool {
     }
   }
 }
+
+// Whether a list has just the edges whose loss cuts off a node. Each is farther from the node than
+// those before it, since its loss cuts off both of their ends too.
+pub spec fn Network.are_edges_needed(self, node: Int, edges: [Size]) -> Bool {
+  (every edge in 0..@graph.edges.size { edges.has(edge) == @cuts_off(:edge(edge), node) })
+    and every i, edge in edges {
+      edge < @graph.edges.size and every j in 0..i {
+        edges[j] < @graph.edges.size
+          and edges[j] != edge
+          and @cuts_off(:edge(edge), @graph.edges[edges[j]].a)
+          and @cuts_off(:edge(edge), @graph.edges[edges[j]].b)
+      }
+    }
+}
+
+// Whether a list has just the other nodes whose loss cuts off a node. Each is farther from the node
+// than those before it, since its loss cuts them off too.
+pub spec fn Network.are_nodes_needed(self, node: Int, nodes: [Size]) -> Bool {
+  (every lost in 0..@graph.node_count {
+    nodes.has(lost) == (lost != node and @cuts_off(:node(lost), node))
+  })
+    and every i, lost in nodes {
+      lost < @graph.node_count
+        and every j in 0..i { nodes[j] != lost and @cuts_off(:node(lost), nodes[j]) }
+    }
+}

@@ -22,7 +22,7 @@ pub type Study {
   unsupplied_demand: Int,
 }
   claim @node_count == @network.graph.node_count and @edge_count == @network.graph.edges.size
-  claim @feed.is_of(@network) and @branches.are_of(@feed)
+  claim @feed.is_of(@network) and @branches.are_of(@feed) and @lifelines.are_of(@feed)
   claim impacts.can_weigh(@feed, @network.demands)
     and impacts.are_of(@feed, @network.demands, @impacts)
   claim @unsupplied_demand == @network.unsupplied_demand()
@@ -174,6 +174,16 @@ pub fn Study.worst_nodes(self) -> List<Ranked> {
 // time is in proportion to their number.
 pub fn Study.dependencies(self, node: Size) -> Dependencies {
   require node < @node_count
+  claim @network.are_edges_needed(node, result.edges) by {
+    lifelines.edges_needed(@feed, @network, node, result.edges)
+  }
+
+  claim @network.are_nodes_needed(node, result.nodes) by {
+    lifelines.nodes_needed(@feed, @network, node, result.nodes)
+  }
+
+  claim never panics
+  claim terminates
 
   @lifelines.dependencies(@feed, @feed.position(node))
 }
