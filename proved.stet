@@ -1,7 +1,7 @@
 // Generic code is proved for the types that the package gives it, so this gives it some that stand
 // for a user's. Nothing runs this, and users can't import it.
 
-import ./bridges { Analysis, Edge }
+import ./bridges { Analysis, Demand, Edge, Study }
 import ./core/numbering { Before }
 
 // The comparisons may be any at all, even ones that tie ids or aren't an order.
@@ -22,6 +22,18 @@ pub fn ask_everything(analysis: Analysis<Int, Int>, id: Int) {
   _ = (analysis.is_cut_node(id), analysis.pieces_without_node(id))
 }
 
+pub fn study_everything(
+  analysis: Analysis<Int, Int>,
+  sources: [Int],
+  demands: [Demand<Int>],
+  id: Int,
+) {
+  study = analysis.study(sources, demands)
+  _ = (study.unsupplied(), study.worst_edges(), study.worst_nodes())
+  _ = (study.impact_of_edge(id), study.cut_off_by_edge(id))
+  _ = (study.impact_of_node(id), study.cut_off_by_node(id), study.dependencies(id))
+}
+
 // The claims on a question only apply if its id can be placed in the order. These two show that it
 // always can after `analyze`: a question is answered just when its id was given.
 pub fn ask_about_edge(edges: [Edge<Int, Int>], nodes: [Int], id: Int) -> Bool {
@@ -36,6 +48,23 @@ pub fn ask_about_node(edges: [Edge<Int, Int>], nodes: [Int], id: Int) -> Bool {
       and (nodes.has(id) or any edge in edges { edge.a == id or edge.b == id }))
 
   bridges.analyze(edges, nodes).is_cut_node(id)
+}
+
+// Likewise a study is made just when its nodes were given, and its amounts are allowed.
+pub fn make_study(
+  edges: [Edge<Int, Int>],
+  nodes: [Int],
+  sources: [Int],
+  demands: [Demand<Int>],
+) -> Study<Int, Int> {
+  spec given = bridges.node_ids(edges, nodes)
+  claim succeeds
+    == (edges.all_distinct(edge => edge.id)
+      and (every source in sources { given.has(source) })
+      and (every demand in demands { given.has(demand.node) and demand.amount >= 0 })
+      and demands.sum(demand => demand.amount) <= 9_223_372_036_854_775_807)
+
+  bridges.analyze(edges, nodes).study(sources, demands)
 }
 
 // Two listings of the same graph have the same bridges, cut nodes and blocks.

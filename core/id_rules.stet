@@ -1,4 +1,4 @@
-// What it means for an Analysis to be of a user's graph. None of this is compiled.
+// What it means for an Analysis or a Study to be of a user's graph. None of this is compiled.
 
 part of bridges
 
@@ -101,4 +101,94 @@ pub spec fn is_lowest_repeat<NodeId: Copy + Owned, EdgeId: Copy + Owned>(
       repeats(edges, index, before) and is_same(id, edge.id, before)
     })
     and every index, edge in edges { not (repeats(edges, index, before) and before(edge.id, id)) }
+}
+
+// Whether a study is of an analysis's graph, with a number in place of each source and demand's id.
+spec fn Study.is_of(
+  self,
+  analysis: Analysis<NodeId, EdgeId>,
+  sources: [NodeId],
+  demands: [Demand<NodeId>],
+) -> Bool {
+  network = @by_number.subject()
+  identical(@nodes, analysis.nodes)
+    and identical(@edges, analysis.edges)
+    and identical(network.graph, analysis.graph())
+    and network.sources.size == sources.size
+    and network.demands.size == demands.size
+    and (every i, source in sources { @nodes.is_number_of(network.sources[i], source) })
+    and every i, demand in demands {
+      @nodes.is_number_of(network.demands[i].node, demand.node)
+        and network.demands[i].amount == demand.amount
+    }
+}
+
+// The node ids that a study is given, in the order that they count as given.
+spec fn study_ids<NodeId: Copy + Owned>(sources: [NodeId], demands: [Demand<NodeId>]) -> [NodeId] {
+  sources + demands.map(demand => demand.node)
+}
+
+// Whether the comparison is consistent on some ids, and on each of them with the graph's.
+spec fn Analysis.can_place_all(self, ids: [NodeId]) -> Bool {
+  is_order(ids, @nodes.before) and every id in ids { @nodes.can_place(id) }
+}
+
+spec fn Analysis.knows_all(self, ids: [NodeId]) -> Bool {
+  every id in ids { @nodes.knows(id) }
+}
+
+// Whether a list has the one number of each id, in the same order.
+spec fn Analysis.are_numbers_of(self, numbers: [Size], ids: [NodeId]) -> Bool {
+  numbers.size == ids.size and every i, id in ids {
+    numbers[i] < @nodes.ids.size and every number in 0..@nodes.ids.size {
+      @nodes.is_number_of(number, id) == (number == numbers[i])
+    }
+  }
+}
+
+// Whether an id is the lowest of those given that isn't in the graph, as it was first given.
+spec fn Analysis.is_lowest_unknown(self, id: NodeId, given: [NodeId]) -> Bool {
+  any index, other in given {
+    identical(other, id) and @is_lowest_unknown_at(index, given, given.size)
+  }
+}
+
+// The same for the id at an index, among the first `done`.
+spec fn Analysis.is_lowest_unknown_at(self, index: Int, given: [NodeId], done: Int) -> Bool {
+  0 <= index < done <= given.size and not @nodes.knows(given[index]) and every i in 0..done {
+    @nodes.knows(given[i])
+      or if i < index {
+        @nodes.before(given[index], given[i])
+      } else {
+        not @nodes.before(given[i], given[index])
+      }
+  }
+}
+
+// Whether an id is the graph's own for the lowest node that has a negative amount.
+spec fn Analysis.is_lowest_negative(self, id: NodeId, demands: [Demand<NodeId>]) -> Bool {
+  any number, known in @nodes.ids {
+    identical(known, id)
+      and (any demand in demands {
+        demand.amount < 0 and @nodes.is_number_of(number, demand.node)
+      })
+      and every demand in demands {
+        demand.amount >= 0
+          or every lower in 0..number { not @nodes.is_number_of(lower, demand.node) }
+      }
+  }
+}
+
+// Whether a ranking is the numbered one, with ids in place of the numbers.
+spec fn names_ranking<Id: Copy + Owned>(
+  ranks: Numbering<Id>,
+  ranking: [Ranked<Id>],
+  by_number: [numbered.Ranked],
+) -> Bool {
+  ranking.size == by_number.size and every i, entry in by_number {
+    entry.id < ranks.ids.size
+      and identical(ranking[i].id, ranks.ids[entry.id])
+      and ranking[i].demand == entry.demand
+      and ranking[i].node_count == entry.node_count
+  }
 }

@@ -33,6 +33,25 @@ pub type Study<NodeId: Copy + Owned, EdgeId: Copy + Owned> {
 // more than an Int holds.
 pub fn Analysis.study(self, sources: [NodeId], demands: [Demand<NodeId>]) -> Study<NodeId, EdgeId>
     fails UnknownNode<NodeId> | NegativeDemand<NodeId> | TooMuchDemand {
+  spec given = study_ids(sources, demands)
+  spec is_ordered = @can_place_all(given)
+  claim if is_ordered {
+    succeeds == (@knows_all(given) and amounts.are_allowed(demands))
+  }
+
+  claim if is_ordered and succeeds { result.is_of(self, sources, demands) }
+  claim if is_ordered and fails UnknownNode { id } { @is_lowest_unknown(id, given) }
+  claim if is_ordered and fails NegativeDemand { id } {
+    @knows_all(given) and @is_lowest_negative(id, demands)
+  }
+
+  claim if is_ordered and fails TooMuchDemand {} {
+    @knows_all(given) and not amounts.has_negative(demands)
+  }
+
+  claim never panics
+  claim terminates
+
   numbers = @node_numbers(sources + demands.map(demand => demand.node))
   numbered_demands =
     List.filled_by(demands.size, i => numbered.Demand(numbers[sources.size + i], demands[i].amount))
@@ -48,8 +67,25 @@ pub fn Analysis.study(self, sources: [NodeId], demands: [Demand<NodeId>]) -> Stu
 
 // Returns each id's number, or fails with the lowest that has none, as it was first given.
 fn Analysis.node_numbers(self, ids: [NodeId]) -> List<Size> fails UnknownNode<NodeId> {
+  claim if succeeds { result.size == ids.size and @nodes.has_all(result) }
+  claim if @can_place_all(ids) { succeeds == @knows_all(ids) }
+  claim if @can_place_all(ids) and succeeds { @are_numbers_of(result, ids) }
+  claim if @can_place_all(ids) and fails UnknownNode { id } { @is_lowest_unknown(id, ids) }
+  claim never panics
+  claim terminates
+
   var numbers = List<Size>(), lowest_unknown: Size? = none
   for index, id in ids {
+    invariant @nodes.has_all(numbers)
+    invariant if lowest_unknown is some(lowest) { lowest < index } else { numbers.size == index }
+    invariant if @can_place_all(ids) {
+      if lowest_unknown is some(lowest) {
+        @is_lowest_unknown_at(lowest, ids, index)
+      } else {
+        @are_numbers_of(numbers, ids[..index]) and every i in 0..index { @nodes.knows(ids[i]) }
+      }
+    }
+
     if @nodes.find(id) is some(number) {
       numbers.push(number)
     } else if lowest_unknown is not some(lowest) or @nodes.before(id, ids[lowest]) {
@@ -63,6 +99,11 @@ fn Analysis.node_numbers(self, ids: [NodeId]) -> List<Size> fails UnknownNode<No
 
 // Returns the nodes that no source reaches even with nothing lost. It takes linear time.
 pub fn Study.unsupplied(self) -> Unsupplied<NodeId> {
+  claim @nodes.are_ids_of(result.nodes, @by_number.unsupplied().nodes)
+  claim result.demand == @by_number.unsupplied().demand
+  claim never panics
+  claim terminates
+
   unsupplied = @by_number.unsupplied()
   Unsupplied { nodes: @nodes.ids_of(unsupplied.nodes), demand: unsupplied.demand }
 }
@@ -70,33 +111,89 @@ pub fn Study.unsupplied(self) -> Unsupplied<NodeId> {
 // Returns how many nodes an edge's loss cuts off, and their total demand. After a binary search for
 // the id, it takes constant time.
 pub fn Study.impact_of_edge(self, edge: EdgeId) -> Impact fails UnknownEdge<EdgeId> {
+  claim if @edges.can_place(edge) {
+    succeeds == @edges.knows(edge) and every number in 0..@edges.ids.size {
+      if @edges.is_number_of(number, edge) {
+        succeeds and result == @by_number.impact_of_edge(number)
+      }
+    }
+  }
+
+  claim if fails UnknownEdge { id } { identical(id, edge) }
+  claim never panics
+  claim terminates
+
   @by_number.impact_of_edge(@edge_number(edge))
 }
 
 // Returns the same for a node's loss.
 pub fn Study.impact_of_node(self, node: NodeId) -> Impact fails UnknownNode<NodeId> {
+  claim if @nodes.can_place(node) {
+    succeeds == @nodes.knows(node) and every number in 0..@nodes.ids.size {
+      if @nodes.is_number_of(number, node) {
+        succeeds and result == @by_number.impact_of_node(number)
+      }
+    }
+  }
+
+  claim if fails UnknownNode { id } { identical(id, node) }
+  claim never panics
+  claim terminates
+
   @by_number.impact_of_node(@node_number(node))
 }
 
 // Returns the nodes that an edge's loss cuts off, each once and not sorted. After a binary search
 // for the id, the time is in proportion to their number.
 pub fn Study.cut_off_by_edge(self, edge: EdgeId) -> List<NodeId> fails UnknownEdge<EdgeId> {
+  claim if @edges.can_place(edge) {
+    succeeds == @edges.knows(edge) and every number in 0..@edges.ids.size {
+      if @edges.is_number_of(number, edge) {
+        succeeds and @nodes.are_ids_of(result, @by_number.cut_off_by_edge(number))
+      }
+    }
+  }
+
+  claim if fails UnknownEdge { id } { identical(id, edge) }
+  claim never panics
+  claim terminates
+
   @nodes.ids_of(@by_number.cut_off_by_edge(@edge_number(edge)))
 }
 
 // Returns the same for a node's loss.
 pub fn Study.cut_off_by_node(self, node: NodeId) -> List<NodeId> fails UnknownNode<NodeId> {
+  claim if @nodes.can_place(node) {
+    succeeds == @nodes.knows(node) and every number in 0..@nodes.ids.size {
+      if @nodes.is_number_of(number, node) {
+        succeeds and @nodes.are_ids_of(result, @by_number.cut_off_by_node(number))
+      }
+    }
+  }
+
+  claim if fails UnknownNode { id } { identical(id, node) }
+  claim never panics
+  claim terminates
+
   @nodes.ids_of(@by_number.cut_off_by_node(@node_number(node)))
 }
 
 // Ranks every edge whose loss cuts off a node: greater demand first, then more nodes, and then the
 // lower id.
 pub fn Study.worst_edges(self) -> List<Ranked<EdgeId>> {
+  claim names_ranking(@edges, result, @by_number.worst_edges())
+  claim never panics
+  claim terminates
+
   named_ranking(@edges, @by_number.worst_edges())
 }
 
 // Ranks every node whose loss cuts off another, in the same way.
 pub fn Study.worst_nodes(self) -> List<Ranked<NodeId>> {
+  claim names_ranking(@nodes, result, @by_number.worst_nodes())
+  claim never panics
+  claim terminates
+
   named_ranking(@nodes, @by_number.worst_nodes())
 }
 
@@ -104,6 +201,20 @@ pub fn Study.worst_nodes(self) -> List<Ranked<NodeId>> {
 // a binary search for the id, the time is in proportion to their number.
 pub fn Study.dependencies(self, node: NodeId) -> Dependencies<NodeId, EdgeId>
     fails UnknownNode<NodeId> {
+  claim if @nodes.can_place(node) {
+    succeeds == @nodes.knows(node) and every number in 0..@nodes.ids.size {
+      if @nodes.is_number_of(number, node) {
+        succeeds
+          and @edges.are_ids_of(result.edges, @by_number.dependencies(number).edges)
+          and @nodes.are_ids_of(result.nodes, @by_number.dependencies(number).nodes)
+      }
+    }
+  }
+
+  claim if fails UnknownNode { id } { identical(id, node) }
+  claim never panics
+  claim terminates
+
   by_number = @by_number.dependencies(@node_number(node))
   Dependencies { edges: @edges.ids_of(by_number.edges), nodes: @nodes.ids_of(by_number.nodes) }
 }
@@ -116,6 +227,8 @@ fn named_ranking<Id: Copy + Owned>(
   ranks: Numbering<Id>,
   ranking: [numbered.Ranked],
 ) -> List<Ranked<Id>> {
+  claim names_ranking(ranks, result, ranking)
+
   ranking.map(entry => {
     Ranked { id: ranks.ids[entry.id], demand: entry.demand, node_count: entry.node_count }
   })

@@ -27,6 +27,9 @@ pub type Study {
     and impacts.are_of(@feed, @network.demands, @impacts)
   claim @unsupplied_demand == @network.unsupplied_demand()
 
+// What was studied, for the claims of study/by_id.stet.
+internal spec fn Study.subject(self) -> Network { @network }
+
 internal fn Study.has_counts(self, node_count: Size, edge_count: Size) -> Bool {
   @node_count == node_count and @edge_count == edge_count
 }
