@@ -17,7 +17,6 @@ pub fn Branches.of(feed: Feed) -> Branches {
 
   var first = List<Size?>.filled(feed.forest.visits.size, none), next = copy first
   for top, visit in reverse feed.forest.visits {
-    invariant first.size == feed.forest.visits.size and next.size == first.size
     invariant every parent, link in first { is_next(feed, parent, top, link) }
     invariant are_chained(feed, next, top)
 
@@ -48,14 +47,12 @@ pub fn Branches.cut_off(self, feed: Feed, lost: Size) -> List<Size> {
   while branch is some(top) {
     decreases feed.forest.visits.size - done
     invariant lost < done <= feed.forest.visits.size and is_next(feed, lost, done, branch)
-    invariant is_boundary(feed, lost, done)
     invariant lists(feed, nodes, lost, done)
 
     proof next_branch(feed, lost, done, top)
     for at in top..feed.forest.visits[top].end {
       invariant lists(feed, nodes, lost, at)
 
-      proof one_more(feed, nodes, lost, at)
       nodes.push(feed.node_at(at))
     }
 

@@ -47,10 +47,6 @@ fn with_origin(graph: Graph, sources: [Size]) -> Graph {
   // Going by node, and not by `sources`, keeps their order and repeats out of the search.
   var edges = graph.edges.map(ends => Ends { a: ends.a + 1, b: ends.b + 1 })
   for node in 0..graph.node_count {
-    invariant every edge in graph.edges.size..edges.size {
-      edges[edge].a == origin and any source in sources { edges[edge].b == source + 1 }
-    }
-
     invariant every source in sources {
       source >= node or any edge in graph.edges.size..edges.size { edges[edge].b == source + 1 }
     }

@@ -48,7 +48,6 @@ fn running_totals(feed: Feed, demands: [Demand<Size>]) -> List<Int> {
 
   var amounts = List.filled(feed.forest.visits.size, 0)
   for done, demand in demands {
-    invariant amounts.size == feed.forest.visits.size
     invariant every at, amount in amounts { amount == demand_in(feed, demands[..done], at, at + 1) }
 
     proof one_more_demand(feed, demands, done)
@@ -57,7 +56,6 @@ fn running_totals(feed: Feed, demands: [Demand<Size>]) -> List<Int> {
 
   var totals: List<Int> = [0]
   for at, amount in amounts {
-    invariant totals.size == at + 1
     invariant every end, total in totals { total == demand_in(feed, demands, 0, end) }
 
     proof runs_add_up(feed, demands, at, at + 1)
@@ -81,7 +79,6 @@ pub fn unsupplied_demand(feed: Feed, demands: [Demand<Size>]) -> Int {
   for done, demand in demands {
     invariant 0 <= total <= demands[..done].sum(each => each.amount)
 
-    prove demands[..done + 1].sum(each => each.amount) <= demands.sum(each => each.amount)
     if not feed.supplies(feed.position(demand.node)) { total += demand.amount }
   }
 
@@ -96,7 +93,6 @@ pub fn rank(impacts: [Impact], least_count: Size) -> List<Ranked<Size>> {
 
   var ranking = List<Ranked<Size>>()
   for id, impact in impacts {
-    invariant are_entries(ranking, impacts, least_count, id)
     invariant ranking.all_distinct(entry => entry.id)
 
     if impact.node_count >= least_count {

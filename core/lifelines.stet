@@ -20,7 +20,6 @@ pub fn Lifelines.of(feed: Feed) -> Lifelines {
 
   var tops = List<Size?>.filled(feed.forest.visits.size, none)
   for at, visit in feed.forest.visits {
-    invariant tops.size == feed.forest.visits.size
     invariant every other, link in tops {
       if other < at { is_smallest(feed, other, link) } else { link is none }
     }
@@ -47,7 +46,6 @@ pub fn Lifelines.dependencies(self, feed: Feed, at: Size) -> Dependencies<Size, 
     invariant lists_nodes(feed, at, reached, nodes)
 
     proof next_edge(feed, at, reached, top, edges)
-    proof next_node(feed, at, reached, top, nodes)
     visit = feed.forest.visits[top]
     if visit.edge is some(edge) and not feed.chains.covers(top) { edges.push(edge) }
     nodes.push(feed.node_at(visit.parent))
@@ -55,7 +53,6 @@ pub fn Lifelines.dependencies(self, feed: Feed, at: Size) -> Dependencies<Size, 
     spec reached = visit.parent
   }
 
-  proof none_left(feed, at, reached, edges, nodes)
   Dependencies { edges, nodes }
 }
 

@@ -145,14 +145,7 @@ pub fn Study.worst_edges(self) -> List<Ranked> {
   claim never panics
   claim terminates
 
-  by_edge = List.filled_by(@edge_count, edge => @impact_of_edge(edge))
-  prove every edge, impact in by_edge {
-    (impact.node_count >= 1) == any node in 0..@node_count { @network.cuts_off(:edge(edge), node) }
-  } by {
-    impacts.counts_any(@network, edge, impact.demand, impact.node_count)
-  }
-
-  impacts.rank(by_edge, 1)
+  impacts.rank(List.filled_by(@edge_count, edge => @impact_of_edge(edge)), 1)
 }
 
 // Ranks every node whose loss cuts off another, in the same way.

@@ -43,9 +43,3 @@ proof fn next_branch(feed: Feed, lost: Int, done: Int, top: Size) {
   claim every at in done..end { feed.falls_with(at, lost) == (at >= top) }
   claim every other in top + 1..end { not feed.is_branch_of(other, lost) }
 }
-
-proof fn one_more(feed: Feed, nodes: [Size], lost: Int, at: Int) {
-  require feed.is_sound() and origin < at < feed.forest.visits.size
-  require lists(feed, nodes, lost, at) and feed.falls_with(at, lost)
-  claim feed.forest.nodes[at] > 0 and lists(feed, nodes + [feed.forest.nodes[at] - 1], lost, at + 1)
-}

@@ -103,7 +103,6 @@ proof fn supplied_is_reached(
   prove every source in network.sources {
     if connects(graph, loss, source, node) { connects(joined, joined_loss, origin, node + 1) }
   } by {
-    reach.ends_remain(graph, loss, source, node)
     prove every edge in graph.edges.size..joined.edges.size {
       if joined.edges[edge].b == source + 1 { connects(joined, joined_loss, origin, source + 1) }
     } by {
@@ -168,10 +167,6 @@ pub proof fn node_test(feed: Feed, network: Network, lost: Int, node: Int) {
 
   supply_test(feed, network, node)
   in_first_piece(feed, network, :node(lost), :node(lost + 1), node)
-  prove every top in 1..feed.forest.visits[origin].end {
-    is_sealed(feed.forest, feed.chains, :node(lost + 1), top)
-      == feed.is_branch_of(top, feed.place(lost))
-  }
 }
 
 // An edge's loss cuts off the subtree that hangs by it, if there is one.
@@ -185,10 +180,6 @@ pub proof fn edge_test(feed: Feed, network: Network, edge: Int, node: Int) {
 
   supply_test(feed, network, node)
   in_first_piece(feed, network, :edge(edge), :edge(edge), node)
-  prove every top in 1..feed.forest.visits[origin].end {
-    is_sealed(feed.forest, feed.chains, :edge(edge), top)
-      == (top == below and feed.hangs_by(top, edge))
-  }
 }
 
 // No chain leaves a subtree that hangs by a bridge, so each child of its top is a branch.
@@ -199,12 +190,7 @@ pub proof fn all_fall(feed: Feed, top: Int, at: Int) {
 
   if at > top and feed.forest.is_under(at, top) {
     parent = feed.forest.visits[at].parent
-    if parent == top {
-      prove feed.chains.is_continued(feed.forest, at)
-      prove feed.is_branch_of(at, top)
-    } else {
-      all_fall(feed, top, parent)
-    }
+    if parent != top { all_fall(feed, top, parent) }
   }
 }
 

@@ -45,10 +45,6 @@ proof fn one_more_demand(feed: Feed, demands: [Demand<Size>], done: Int) {
   }
 
   claim 0 <= demand_in(feed, demands[..done + 1], place, place + 1) <= Int.max_value()
-
-  prove demand_in(feed, demands[..done + 1], place, place + 1)
-    <= demands[..done + 1].sum(demand => demand.amount)
-  prove demands[..done + 1].sum(demand => demand.amount) <= demands.sum(demand => demand.amount)
 }
 
 proof fn runs_add_up(feed: Feed, demands: [Demand<Size>], start: Int, end: Int) {
@@ -89,7 +85,6 @@ proof fn no_branches_yet(feed: Feed, demands: [Demand<Size>], totals: [Int]) {
     runs_add_up(feed, demands, at, at + 1)
     if feed.is_live(at) {
       one_node_each(feed, at, at + 1)
-      prove demand_so_far(feed, demands, at, 0) == demand_in(feed, demands, at, at + 1)
       prove count_so_far(feed, at, 0) == count_in(feed, at, at + 1)
     }
   }
@@ -111,7 +106,6 @@ proof fn one_more_top(feed: Feed, demands: [Demand<Size>], totals: [Int], top: I
       and demand_so_far(feed, demands, lost, top + 1) <= Int.max_value()
       and count_so_far(feed, lost, top + 1) < feed.joined.node_count
   } by {
-    runs_add_up(feed, demands, top, end)
     adds_a_run(feed, demands, lost, top)
   }
 }
@@ -133,8 +127,6 @@ proof fn adds_a_run(feed: Feed, demands: [Demand<Size>], lost: Int, top: Int) {
       and not (falls_so_far(feed, node, lost, top) and is_new)
   }
 
-  prove count_so_far(feed, lost, top + 1)
-    == count_so_far(feed, lost, top) + count_in(feed, top, end)
   if top < end { one_node_each(feed, top, end) }
 }
 
@@ -145,15 +137,6 @@ pub proof fn are_figures(feed: Feed, network: Network, impacts: [Impact], loss: 
   require 0 <= lost < impacts.size and feed.stands_for(network, loss, lost)
   claim network.are_figures(loss, impacts[lost].demand, impacts[lost].node_count)
   claim if lost == origin { network.are_figures(loss, 0, 0) }
-}
-
-// An edge's count is at least one just when it cuts off a node.
-pub proof fn counts_any(network: Network, edge: Int, demand: Int, node_count: Int) {
-  require network.are_figures(:edge(edge), demand, node_count)
-  claim (node_count >= 1)
-    == any node in 0..network.graph.node_count { network.cuts_off(:edge(edge), node) }
-
-  count_range(range_list(0, network.graph.node_count), node => network.cuts_off(:edge(edge), node))
 }
 
 // A node's count is at least two just when it cuts off another.
@@ -168,9 +151,7 @@ pub proof fn counts_another(feed: Feed, network: Network, lost: Int, demand: Int
   claim (node_count >= 2) == cuts_another
 
   feeds.node_stands(feed, network, lost)
-  prove if cuts_another { network.cuts_off(:node(lost), lost) }
   nodes = range_list(0, network.graph.node_count)
-  count_range(nodes, node => node != lost and network.cuts_off(:node(lost), node))
   count_differs_at(
     nodes,
     lost,

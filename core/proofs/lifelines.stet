@@ -50,7 +50,7 @@ spec fn lists_nodes(feed: Feed, at: Int, reached: Int, nodes: [Size]) -> Bool {
 }
 
 // A branch that `at` is in, and that begins before `reached`, holds `reached` too. So the smallest
-// of those is the next to list, and if there's none then the lists are whole.
+// of those is the next to list.
 proof fn next_edge(feed: Feed, at: Int, reached: Int, top: Size, edges: [Size]) {
   require feed.is_sound() and feed.forest.is_under(at, reached) and is_smallest(feed, reached, top)
   require lists_edges(feed, at, reached, edges)
@@ -63,31 +63,6 @@ proof fn next_edge(feed: Feed, at: Int, reached: Int, top: Size, edges: [Size]) 
       visit.parent,
       if feed.hangs_by(top, edge) { edges + [edge] } else { edges },
     )
-
-  prove every other in visit.parent + 1..=reached { is_within(feed, at, other) == (other == top) }
-  prove visit.edge is some(edge) and below(feed, edge) == top
-}
-
-proof fn next_node(feed: Feed, at: Int, reached: Int, top: Size, nodes: [Size]) {
-  require feed.is_sound() and feed.forest.is_under(at, reached) and is_smallest(feed, reached, top)
-  require lists_nodes(feed, at, reached, nodes)
-
-  spec parent = feed.forest.visits[top].parent
-  claim parent < reached and feed.forest.is_under(at, parent) and feed.forest.nodes[parent] > 0
-  claim lists_nodes(feed, at, parent, nodes + [feed.forest.nodes[parent] - 1])
-
-  prove every other in parent..reached {
-    feed.is_in_branch(at, other, feed.forest.visits.size) == (other == parent)
-  }
-}
-
-proof fn none_left(feed: Feed, at: Int, reached: Int, edges: [Size], nodes: [Size]) {
-  require feed.is_sound() and feed.forest.is_under(at, reached) and is_smallest(feed, reached, none)
-  require lists_edges(feed, at, reached, edges) and lists_nodes(feed, at, reached, nodes)
-  claim lists_edges(feed, at, origin, edges) and lists_nodes(feed, at, origin, nodes)
-
-  prove every top in 0..=reached { not is_within(feed, at, top) }
-  prove every parent in 0..reached { not feed.is_in_branch(at, parent, feed.forest.visits.size) }
 }
 
 // One of the graph's own edges cuts off a node just when it holds a branch that the node is in.
@@ -135,6 +110,7 @@ proof fn farther_edge(feed: Feed, network: Network, at: Int, near: Int, far: Int
   spec ends = network.graph.edges[near]
   claim network.cuts_off(:edge(far), ends.a) and network.cuts_off(:edge(far), ends.b)
 
+  // Both ends of the nearer edge are in the branch that the farther one holds.
   bridge_above(feed, network, far, ends.a)
   bridge_above(feed, network, far, ends.b)
 }
@@ -149,20 +125,4 @@ pub proof fn nodes_needed(feed: Feed, network: Network, node: Int, nodes: [Size]
   } by {
     feeds.node_test(feed, network, lost, node)
   }
-
-  prove every i, lost in nodes {
-    every j in 0..i { network.cuts_off(:node(lost), nodes[j]) }
-  } by {
-    farther_node(feed, feed.place(node), feed.place(nodes[j]), feed.place(lost))
-    feeds.node_test(feed, network, lost, nodes[j])
-  }
-}
-
-proof fn farther_node(feed: Feed, at: Int, near: Int, far: Int) {
-  spec size = feed.forest.visits.size
-
-  require feed.is_sound() and far < near
-  require feed.is_in_branch(at, near, size) and feed.is_in_branch(at, far, size)
-
-  claim feed.is_in_branch(near, far, size)
 }
