@@ -101,7 +101,7 @@ An analysis from `numbered` has `study` too, with the same methods and its own `
 
 ## What's proved
 
-"Connected" means that a walk exists along the edges that remain. The definitions are in core/reach.stet, core/block_rules.stet and core/id_rules.stet.
+"Connected" means that a walk exists along the edges that remain. The definitions are in core/reach.stet, core/block_rules.stet, core/supply_rules.stet and core/id_rules.stet.
 
 **For every graph that's given to `numbered`:**
 - An edge is called a bridge exactly when its ends aren't connected without it.
@@ -112,10 +112,19 @@ An analysis from `numbered` has `study` too, with the same methods and its own `
 - Bridges, cut nodes, and each block's nodes and edges are in ascending order. Components and trees are in order of their lowest nodes, and `blocks` follows the trees.
 - Every call finishes, and never panics on numbers that are in range, given enough memory.
 
+**For every study of such a graph,** where "supplied" means connected to a source that remains:
+- The unsupplied nodes are exactly those that no source reaches, in ascending order, with their total demand.
+- A loss's list has each node that was supplied before it and isn't afterward once, and nothing else. Its count and total are those of just those nodes.
+- A ranking has each edge that cuts off a node, or each node that cuts off another, once and with those figures. It has nothing else, and is in the order given above.
+- A node depends on exactly the edges and other nodes whose loss cuts it off. Each is listed once, and is farther than those before it, in that its loss cuts them off too.
+- Making it fails exactly when an amount is negative or the total is too large. A negative amount comes first, and the lowest such node is reported.
+- Every call finishes, and never panics on numbers that are in range, given enough memory. So no total overflows.
+
 **For `analyze` and `analyze_by`,** if your comparisons are consistent orders of the ids that you give and ask about:
 - The graph that's analyzed is yours, with each id's rank for its number. Each answer is the one above for that graph, with ids in place of the numbers.
 - Of ids that your comparison ties, answers use the one that was given first.
 - They fail exactly when an edge id is repeated, and report the lowest such id. A question fails exactly when its id isn't in the graph.
+- A study is of your sources and demands, with numbers in place of ids, and its answers are the ones above. It fails for an unknown node before anything else, with the lowest such id as it was first given, and otherwise just as it would by number.
 - Every call finishes and never panics, given enough memory, and comparisons that do the same.
 - With `analyze`, reordering the nodes, the edges or an edge's ends changes no bridge, cut node or block.
 
@@ -125,11 +134,11 @@ A file that says `must not panic` can't call this package, even by number, since
 
 ## What's only tested
 
-- That reordering the input changes nothing else, such as the order of blocks or pieces, and changes only spellings with `analyze_by`.
-- The running times. test/large.stet runs paths, stars and other awkward shapes of a million nodes, and asks millions of questions about them, by number and by id. It fails if a part takes 30 s, so it catches a step that's quadratic on those shapes, but not a small slowdown. A random graph of a million nodes and two million edges takes about 1 s by number, and 3 to 4 s with text ids.
+- That reordering the input changes nothing else, such as the order of blocks, of pieces or of the nodes that a loss cuts off, and changes only spellings with `analyze_by`.
+- The running times. test/large.stet runs paths, stars and other awkward shapes of a million nodes, and asks millions of questions about them, by number and by id. test/large_study.stet does the same for studies, by id. Each fails if a part takes 30 s, so it catches a step that's quadratic on those shapes, but not a small slowdown. A random graph of a million nodes and two million edges takes about 1 s by number, and 3 to 4 s with text ids. Analyzing a path of a million nodes, studying it and ranking every loss takes under 1 s.
 - Ids of other types, such as text and records.
 
-As a check on the definitions, the answers are also compared with a model that deletes and searches, on every simple graph of up to 6 nodes, and on generated graphs with parallel edges and self-loops.
+As a check on the definitions, the answers are also compared with a model that deletes and searches, on every simple graph of up to 6 nodes, and on generated graphs with parallel edges and self-loops. So are a study's, on such generated graphs, and with every choice of sources on every simple graph of up to 5 nodes.
 
 ## What's checked at run time
 
