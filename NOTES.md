@@ -1,7 +1,7 @@
 # Notes
 
 ## Open questions
-None.
+- **Should an edge id that's listed again with different ends be skipped too?** The ticket on repeated edges says to skip a listing whose id has come up before. But then 1 A–B, 1 B–C, 2 A–B would have no bridge, and 1 B–C, 1 A–B, 2 A–B would have two, which breaks rule 5. It would also silently drop a pipe if two districts gave different pipes one id. So such a graph still fails with `DuplicateEdge`. Accepting it would take an exception to rule 5, or a way to choose the ends that doesn't go by order.
 
 ## Rules that must always hold
 1. An edge is called a bridge exactly when deleting it leaves no way between its two ends.
@@ -13,11 +13,12 @@ None.
 7. In a supply study, who is cut off, every count and total, and what a node depends on all agree with really deleting the edge or node and searching from the sources that remain.
 8. Once ids are found, making a study takes linear time, however many sources I have. A loss's count and total take constant time. Listing who it cuts off, or what a node depends on, takes time in proportion to the list.
 9. Ranking every loss never takes quadratic time, whatever my graph's shape.
+10. A pipe that I list twice is still one pipe. Its copy never hides a bridge, and no block, ranking or other list has it twice.
 
 ## Other rules
 - The order of pieces, of the nodes in a piece or a component, and of the nodes that a loss cuts off isn't promised beyond rule 5. They aren't sorted, since that would cost more than rules 6 and 8 allow.
 - In `numbered`, an edge's place in the list is its id. So rule 5 doesn't cover moving it, which renames it and can change the order of blocks, pieces, the nodes that a loss cuts off, and edges that tie in a ranking.
-- If several edge ids are repeated, the lowest is the one reported.
+- Listings with the same id and the same ends, either way round, are one edge. Ids and ends are both matched by the user's comparisons. If several ids are each listed with different ends, the lowest is reported, as it was first spelled.
 - A study's unknown node has no spelling in the analysis. If it's given in several, the first is reported, looking in `sources` before `demands`. A node with a negative amount is reported as the analysis spells it.
 - A demand of zero still has to name a node of the graph, and the demands of unsupplied nodes count toward the limit on the total.
 - In `numbered`, a source or a demand that's out of range is a panic even if an amount is also negative or too large.
