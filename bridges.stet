@@ -14,6 +14,7 @@ import ./core/answers
 import ./core/blocks
 import ./core/flips
 import ./core/graph { Graph }
+import ./core/listings
 import ./core/numbering { Before, Numbering, is_first, is_order, is_same }
 import ./core/reach
 import ./numbered
@@ -31,7 +32,7 @@ pub type Block<NodeId: Owned, EdgeId: Owned> = blocks.Block<NodeId, EdgeId>
 pub type BlockTree<NodeId: Owned, EdgeId: Owned> = blocks.BlockTree<NodeId, EdgeId>
 pub type Link = blocks.Link
 
-// Two edges had this id, so an answer about it could have meant either.
+// Two edges with different ends had this id, so an answer about it could have meant either.
 pub data DuplicateEdge<EdgeId: Owned> { id: EdgeId }
 pub data UnknownNode<NodeId: Owned> { id: NodeId }
 pub data UnknownEdge<EdgeId: Owned> { id: EdgeId }
@@ -58,13 +59,17 @@ pub type Analysis<NodeId: Copy + Owned, EdgeId: Copy + Owned> {
   where by_number.has_counts(nodes.ids.size, edges.ids.size)
 
 // Analyzes a graph whose ids can be compared with `<`. Its nodes are the ends of its edges, and any
-// others in `nodes`. (`Key` rules out floats, since NaN has no place in an order.)
+// others in `nodes`. An edge may be listed any number of times, from either end, and counts once.
+// (`Key` rules out floats, since NaN has no place in an order.)
 pub fn analyze<NodeId: Key + Ordered + Copy + Owned, EdgeId: Key + Ordered + Copy + Owned>(
   edges: [Edge<NodeId, EdgeId>],
   nodes: [NodeId] = [],
 ) -> Analysis<NodeId, EdgeId> fails DuplicateEdge<EdgeId> {
-  claim fails == has_repeat(edges, (a, b) => a < b)
-  claim if fails DuplicateEdge { id } { is_lowest_repeat(id, edges, (a, b) => a < b) }
+  claim fails == has_conflict(edges, (a, b) => a < b, (a, b) => a < b)
+  claim if fails DuplicateEdge { id } {
+    is_lowest_conflict(id, edges, (a, b) => a < b, (a, b) => a < b)
+  }
+
   claim if succeeds {
     result.is_of(edges, nodes)
       and (every a: NodeId {
@@ -94,8 +99,12 @@ pub fn analyze_by<NodeId: Copy + Owned, EdgeId: Copy + Owned>(
 ) -> Analysis<NodeId, EdgeId> fails DuplicateEdge<EdgeId> {
   spec orders_edges = is_order(edge_ids(edges), old edge_before)
   spec orders_both = orders_edges and is_order(node_ids(edges, nodes), old node_before)
-  claim if orders_edges { fails == has_repeat(edges, edge_before) }
-  claim if orders_edges and fails DuplicateEdge { id } { is_lowest_repeat(id, edges, edge_before) }
+  claim if orders_both { fails == has_conflict(edges, node_before, edge_before) }
+  claim if orders_both and fails DuplicateEdge { id } {
+    is_lowest_conflict(id, edges, node_before, edge_before)
+  }
+
+  claim if orders_edges and fails { has_repeat(edges, edge_before) }
   claim if orders_both and succeeds { result.is_of(edges, nodes) }
   claim if succeeds { identical(result.nodes.before, node_before) }
   claim if succeeds { identical(result.edges.before, edge_before) }
@@ -104,10 +113,6 @@ pub fn analyze_by<NodeId: Copy + Owned, EdgeId: Copy + Owned>(
   claim terminates
 
   (edge_numbering, edge_numbers) = numbering.number(edges.map(edge => edge.id), edge_before)
-  proof if orders_edges { repeats_agree(edges, edge_numbering, edge_numbers) }
-  if edge_numbering.first_repeat(edge_numbers) is some(id) { fail DuplicateEdge { id } }
-  proof pigeonhole_in_range(edge_numbers, number => number, 0, edge_numbering.ids.size)
-
   var mentions = copy nodes
   for done, edge in edges {
     invariant identical(mentions, node_ids(edges[..done], nodes))
@@ -118,31 +123,11 @@ pub fn analyze_by<NodeId: Copy + Owned, EdgeId: Copy + Owned>(
 
   (node_numbering, node_numbers) = numbering.number(mentions, node_before)
   end_numbers = node_numbers[nodes.size..]
-  var ends = List.filled(edges.size, numbered.Ends { a: 0, b: 0 })
-  for index, number in edge_numbers {
-    invariant ends.size == edges.size
-    invariant every earlier in 0..index {
-      ends[edge_numbers[earlier]].a == end_numbers[2 * earlier]
-        and ends[edge_numbers[earlier]].b == end_numbers[2 * earlier + 1]
-    }
-
-    ends[number] = numbered.Ends { a: end_numbers[2 * index], b: end_numbers[2 * index + 1] }
-  }
-
-  // These steps shorten the search, which a user's program repeats for its own types of ids.
-  proof if orders_both {
-    numbering.only_numbers(edge_numbering, edge_ids(edges), edge_numbers)
-    prove every i, edge in edges {
-      node_numbering.is_number_of(ends[edge_numbers[i]].a, edge.a)
-        and node_numbering.is_number_of(ends[edge_numbers[i]].b, edge.b)
-    }
+  ends = listings.merge(edge_numbering.ids.size, edge_numbers, end_numbers) catch conflict {
+    fail DuplicateEdge { id: edge_numbering.ids[conflict.edge] }
   }
 
   by_number = numbered.analyze(node_numbering.ids.size, ends)
-  proof if orders_edges {
-    numbering.only_numbers(edge_numbering, edge_ids(edges), edge_numbers)
-  }
-
   Analysis { nodes: node_numbering, edges: edge_numbering, by_number }
 }
 

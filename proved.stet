@@ -34,17 +34,26 @@ pub fn study_everything(
   _ = (study.impact_of_node(id), study.cut_off_by_node(id), study.dependencies(id))
 }
 
+// Whether all the listings with one id join the same two nodes.
+spec fn ids_keep_their_ends(edges: [Edge<Int, Int>]) -> Bool {
+  every one in edges {
+    every two in edges {
+      one.id != two.id or (one.a == two.a and one.b == two.b) or (one.a == two.b and one.b == two.a)
+    }
+  }
+}
+
 // The claims on a question only apply if its id can be placed in the order. These two show that it
 // always can after `analyze`: a question is answered just when its id was given.
 pub fn ask_about_edge(edges: [Edge<Int, Int>], nodes: [Int], id: Int) -> Bool {
-  claim succeeds == (edges.all_distinct(edge => edge.id) and any edge in edges { edge.id == id })
+  claim succeeds == (ids_keep_their_ends(edges) and any edge in edges { edge.id == id })
 
   bridges.analyze(edges, nodes).is_bridge(id)
 }
 
 pub fn ask_about_node(edges: [Edge<Int, Int>], nodes: [Int], id: Int) -> Bool {
   claim succeeds
-    == (edges.all_distinct(edge => edge.id)
+    == (ids_keep_their_ends(edges)
       and (nodes.has(id) or any edge in edges { edge.a == id or edge.b == id }))
 
   bridges.analyze(edges, nodes).is_cut_node(id)
@@ -59,7 +68,7 @@ pub fn make_study(
 ) -> Study<Int, Int> {
   spec given = bridges.node_ids(edges, nodes)
   claim succeeds
-    == (edges.all_distinct(edge => edge.id)
+    == (ids_keep_their_ends(edges)
       and (every source in sources { given.has(source) })
       and (every demand in demands { given.has(demand.node) and demand.amount >= 0 })
       and demands.sum(demand => demand.amount) <= 9_223_372_036_854_775_807)

@@ -3,15 +3,24 @@
 part of bridges
 
 // Whether the numbered graph is the user's, with a number in place of each id. It has a node for
-// each distinct node id and an edge for each edge, which joins the numbers of that edge's ends.
+// each distinct node id and an edge for each distinct edge id, which joins the numbers of the ends
+// of every listing with that id.
 pub spec fn Analysis.is_of(self, edges: [Edge<NodeId, EdgeId>], nodes: [NodeId]) -> Bool {
   @nodes.is_of(node_ids(edges, nodes)) and @edges.is_of(edge_ids(edges)) and every edge in edges {
     every number, ends in @graph().edges {
-      if @edges.is_number_of(number, edge.id) {
-        @nodes.is_number_of(ends.a, edge.a) and @nodes.is_number_of(ends.b, edge.b)
-      }
+      if @edges.is_number_of(number, edge.id) { are_ends_of(@nodes, ends, edge) }
     }
   }
+}
+
+// Whether two numbers are those of an edge's ends, either way round.
+spec fn are_ends_of<NodeId: Copy + Owned, EdgeId: Copy + Owned>(
+  ranks: Numbering<NodeId>,
+  ends: numbered.Ends,
+  edge: Edge<NodeId, EdgeId>,
+) -> Bool {
+  (ranks.is_number_of(ends.a, edge.a) and ranks.is_number_of(ends.b, edge.b))
+    or (ranks.is_number_of(ends.a, edge.b) and ranks.is_number_of(ends.b, edge.a))
 }
 
 spec fn Analysis.graph(self) -> Graph { @by_number.subject() }
@@ -90,7 +99,8 @@ pub spec fn has_repeat<NodeId: Copy + Owned, EdgeId: Copy + Owned>(
   any index in 0..edges.size { repeats(edges, index, before) }
 }
 
-// Whether an id is the lowest that's repeated, as it was first given.
+// Whether an id is the lowest that's repeated, as it was first given. No claim here needs this, but
+// it's public, so a user's may name it.
 pub spec fn is_lowest_repeat<NodeId: Copy + Owned, EdgeId: Copy + Owned>(
   id: EdgeId,
   edges: [Edge<NodeId, EdgeId>],
@@ -101,6 +111,53 @@ pub spec fn is_lowest_repeat<NodeId: Copy + Owned, EdgeId: Copy + Owned>(
       repeats(edges, index, before) and is_same(id, edge.id, before)
     })
     and every index, edge in edges { not (repeats(edges, index, before) and before(edge.id, id)) }
+}
+
+// Whether two listings join the same nodes, either way round.
+spec fn have_same_ends<NodeId: Copy + Owned, EdgeId: Copy + Owned>(
+  one: Edge<NodeId, EdgeId>,
+  two: Edge<NodeId, EdgeId>,
+  before: Before<NodeId>,
+) -> Bool {
+  (is_same(one.a, two.a, before) and is_same(one.b, two.b, before))
+    or (is_same(one.a, two.b, before) and is_same(one.b, two.a, before))
+}
+
+// Whether a listing has the same id as one before it, but different ends.
+spec fn conflicts<NodeId: Copy + Owned, EdgeId: Copy + Owned>(
+  edges: [Edge<NodeId, EdgeId>],
+  index: Int,
+  node_before: Before<NodeId>,
+  edge_before: Before<EdgeId>,
+) -> Bool {
+  0 <= index < edges.size and any earlier in 0..index {
+    is_same(edges[earlier].id, edges[index].id, edge_before)
+      and not have_same_ends(edges[earlier], edges[index], node_before)
+  }
+}
+
+pub spec fn has_conflict<NodeId: Copy + Owned, EdgeId: Copy + Owned>(
+  edges: [Edge<NodeId, EdgeId>],
+  node_before: Before<NodeId>,
+  edge_before: Before<EdgeId>,
+) -> Bool {
+  any index in 0..edges.size { conflicts(edges, index, node_before, edge_before) }
+}
+
+// Whether an id is the lowest that's listed with different ends, as it was first given.
+pub spec fn is_lowest_conflict<NodeId: Copy + Owned, EdgeId: Copy + Owned>(
+  id: EdgeId,
+  edges: [Edge<NodeId, EdgeId>],
+  node_before: Before<NodeId>,
+  edge_before: Before<EdgeId>,
+) -> Bool {
+  is_first(id, edge_ids(edges), edge_before)
+    and (any index, edge in edges {
+      conflicts(edges, index, node_before, edge_before) and is_same(id, edge.id, edge_before)
+    })
+    and every index, edge in edges {
+      not (conflicts(edges, index, node_before, edge_before) and edge_before(edge.id, id))
+    }
 }
 
 // Whether a study is of an analysis's graph, with a number in place of each source and demand's id.

@@ -86,40 +86,6 @@ pub fn Numbering.ids_of(self, numbers: [Size]) -> List<Id> {
   numbers.map(number => @ids[number])
 }
 
-// Returns the lowest id whose number is in a list more than once.
-pub fn Numbering.first_repeat(self, numbers: [Size]) -> Id? {
-  claim if result is some(id) {
-    any number in 0..@ids.size {
-      identical(id, @ids[number])
-        and is_repeated(numbers, number)
-        and every lower in 0..number { not is_repeated(numbers, lower) }
-    }
-  } else {
-    numbers.all_distinct(number => number)
-  }
-
-  var counts = List.filled(@ids.size, 0)
-  for done, number in numbers {
-    invariant @has_all(numbers[..done])
-    invariant every each, count in counts {
-      0 <= count <= done
-        and (count > 0) == (any i in 0..done { numbers[i] == each })
-        and (count > 1) == is_repeated(numbers[..done], each)
-    }
-
-    counts[number] += 1
-  }
-
-  prove every number in numbers { is_repeated(numbers, number) == (counts[number] > 1) }
-  @ids[try counts.find_where(count => count > 1)]
-}
-
-pub spec fn is_repeated(numbers: [Size], number: Int) -> Bool {
-  any i, each in numbers {
-    each == number and any earlier in 0..i { numbers[earlier] == number }
-  }
-}
-
 // Whether a comparison is a consistent order of some ids, as a sort needs.
 pub spec fn is_order<Id: Copy + Owned>(ids: [Id], before: Before<Id>) -> Bool {
   is_strict_weak_order(ids, (a, b) => before(a, b))

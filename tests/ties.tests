@@ -87,13 +87,17 @@ test "reordering or respelling the input changes nothing but spellings" (seed: u
   expect named_nodes(second, edges).map(id => id.key) == named_nodes(first, edges).map(id => id.key)
 }
 
-test "edge ids that tie are a repeat, which is reported as it was first given" {
+test "edge ids that tie are one edge, whose conflict is reported as it was first given" {
   node = Id { key: 0, spelling: 0 }
   edges = [(7, 1), (3, 5), (7, 2), (3, 4), (3, 6)].map(((key, spelling)) => {
     Edge(Id { key, spelling }, node, node)
   })
 
-  expect analyze_by_key(edges, []) fails DuplicateEdge { id: Id { key: 3, spelling: 5 } }
+  expect analyze_by_key(edges, []).components() == [[node]]
+
+  other = Id { key: 1, spelling: 0 }
+  strays = [7, 3].map(key => Edge(Id { key, spelling: 0 }, node, other))
+  expect analyze_by_key(edges + strays, []) fails DuplicateEdge { id: Id { key: 3, spelling: 5 } }
 }
 
 test "a question may use any spelling, and an unknown id is reported as it was asked" {

@@ -12,12 +12,6 @@ proof fn repeats_agree<NodeId: Copy + Owned, EdgeId: Copy + Owned>(
   require numbers.size == edges.size
     and every i, edge in edges { ranks.is_number_of(numbers[i], edge.id) }
   claim has_repeat(edges, ranks.before) != numbers.all_distinct(number => number)
-  claim every number, id in ranks.ids {
-    if numbering.is_repeated(numbers, number)
-        and every lower in 0..number { not numbering.is_repeated(numbers, lower) } {
-      is_lowest_repeat(id, edges, ranks.before)
-    }
-  }
 
   // Ids compare as their numbers do, so a repeat of one is a repeat of the other.
   prove every i, edge in edges {
@@ -29,46 +23,5 @@ proof fn repeats_agree<NodeId: Copy + Owned, EdgeId: Copy + Owned>(
   // That goes for each edge.
   prove every i in 0..edges.size {
     repeats(edges, i, ranks.before) == any earlier in 0..i { numbers[earlier] == numbers[i] }
-  }
-
-  prove every number, id in ranks.ids {
-    if numbering.is_repeated(numbers, number)
-        and every lower in 0..number { not numbering.is_repeated(numbers, lower) } {
-      is_lowest_repeat(id, edges, ranks.before)
-    }
-  } by {
-    lowest_agrees(edges, ranks, numbers, number)
-  }
-}
-
-proof fn lowest_agrees<NodeId: Copy + Owned, EdgeId: Copy + Owned>(
-  edges: [Edge<NodeId, EdgeId>],
-  ranks: Numbering<EdgeId>,
-  numbers: [Size],
-  number: Size,
-) {
-  require is_order(edge_ids(edges), ranks.before) and ranks.is_of(edge_ids(edges))
-  require numbers.size == edges.size and every i, edge in edges {
-    ranks.is_number_of(numbers[i], edge.id)
-      and repeats(edges, i, ranks.before) == any earlier in 0..i { numbers[earlier] == numbers[i] }
-  }
-
-  require number < ranks.ids.size and numbering.is_repeated(numbers, number)
-  require every lower in 0..number { not numbering.is_repeated(numbers, lower) }
-  claim is_lowest_repeat(ranks.ids[number], edges, ranks.before)
-
-  id = ranks.ids[number]
-
-  // It's repeated.
-  prove any i, edge in edges {
-    repeats(edges, i, ranks.before) and is_same(id, edge.id, ranks.before)
-  }
-
-  // No lower id is.
-  prove every i, edge in edges {
-    if repeats(edges, i, ranks.before) { not ranks.before(edge.id, id) }
-  } by {
-    prove numbering.is_repeated(numbers, numbers[i])
-    numbering.compares_by_number(ranks, edge_ids(edges), i, numbers[i], number)
   }
 }
