@@ -117,3 +117,9 @@ pub fn distance(graph: Graph, start: Size, goal: Size) -> Size {
 pub fn distance_to_edge(graph: Graph, start: Size, edge: Size) -> Size {
   min(distance(graph, start, graph.edges[edge].a), distance(graph, start, graph.edges[edge].b))
 }
+
+// Returns each different (id, a, b) once, with its lower end first, in ascending order. So an id is
+// there twice only if it was listed with different ends.
+pub fn distinct_edges(listings: [(Int, Int, Int)]) -> List<(Int, Int, Int)> {
+  Set.of(listings.map(((id, a, b)) => (id, min(a, b), max(a, b)))).keys().sorted()
+}

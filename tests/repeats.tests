@@ -1,8 +1,10 @@
 // An edge that's listed more than once counts once, so long as its listings agree on its ends.
 
+import random
 import ../bridges { Analysis, Block, Demand, Dependencies, DuplicateEdge, Edge }
 import ../numbered
-import ./samples { edges_of }
+import ./model
+import ./samples { edges_of, sparse_graph }
 
 fn expect_one_pipe(analysis: Analysis<Text, Int>) {
   expect analysis.bridges() == [1] and analysis.cut_nodes().is_empty()
@@ -93,4 +95,73 @@ test "an id with different ends is refused, whichever listing comes first" {
   (left, right, parallel) = (Edge(1, 10, 20), Edge(1, 20, 30), Edge(2, 10, 20))
   expect bridges.analyze([left, right, parallel]) fails DuplicateEdge { id: 1 }
   expect bridges.analyze([right, left, parallel]) fails DuplicateEdge { id: 1 }
+}
+
+fn analyze_listings(listings: [(Int, Int, Int)]) -> Analysis<Int, Int> {
+  bridges.analyze(listings.map(((id, a, b)) => Edge(id, a, b)))
+}
+
+// Every answer, a study's too, has to be the one for the graph that lists each edge once.
+fn expect_each_edge_counts_once(listings: [(Int, Int, Int)]) {
+  distinct = model.distinct_edges(listings)
+  once = analyze_listings(distinct)
+  often = analyze_listings(listings)
+  expect often.bridges() == once.bridges() and often.cut_nodes() == once.cut_nodes()
+  expect often.blocks() == once.blocks() and often.block_trees() == once.block_trees()
+  expect often.components() == once.components()
+
+  sources = [distinct[0].1]
+  demands = distinct.map(((_, _, b)) => Demand(b, 1 << b))
+  expected = once.study(sources, demands)
+  study = often.study(sources, demands)
+  expect study.unsupplied() == expected.unsupplied()
+  expect study.worst_edges() == expected.worst_edges()
+  expect study.worst_nodes() == expected.worst_nodes()
+  for (id, a, b) in distinct {
+    expect often.pieces_without_edge(id) == once.pieces_without_edge(id)
+    expect study.cut_off_by_edge(id) == expected.cut_off_by_edge(id)
+    for node in [a, b] {
+      expect often.pieces_without_node(node) == once.pieces_without_node(node)
+      expect study.cut_off_by_node(node) == expected.cut_off_by_node(node)
+      expect study.dependencies(node) == expected.dependencies(node)
+    }
+  }
+}
+
+test "listing edges again, anywhere and from either end, changes no answer" (
+  seed: u64,
+  order: u64,
+) {
+  var rng = random.new(order), listings = List<(Int, Int, Int)>()
+  for id, ends in sparse_graph(seed, 24).edges {
+    for _ in 0..1 + rng.below(3) {
+      (a, b) = if rng.below(2) == 0 { (ends.a, ends.b) } else { (ends.b, ends.a) }
+      listings.push((-id, a, b))
+    }
+  }
+
+  rng.shuffle(edit listings)
+  expect_each_edge_counts_once(listings)
+}
+
+test "every short list is accepted, or else refused for its lowest id with different ends" {
+  // There are two ids and three nodes, so a listing is one of 18.
+  size = each(1..=3)
+  for code in 0..Int(18).pow(size) {
+    listings = List<(Int, Int, Int)>.filled_by(size, i => {
+      digit = code / Int(18).pow(i) % 18
+      (digit / 9, digit / 3 % 3, digit % 3)
+    })
+
+    ids = model.distinct_edges(listings).map(edge => edge.0)
+    match ids.filter(id => ids.count(other => other == id) > 1).min() {
+      none => expect_each_edge_counts_once(listings)
+      some(lowest) => expect refused_id(listings) == lowest
+    }
+  }
+}
+
+fn refused_id(listings: [(Int, Int, Int)]) -> Int? {
+  _ = analyze_listings(listings) catch e { return e.id }
+  none
 }

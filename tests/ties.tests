@@ -87,6 +87,30 @@ test "reordering or respelling the input changes nothing but spellings" (seed: u
   expect named_nodes(second, edges).map(id => id.key) == named_nodes(first, edges).map(id => id.key)
 }
 
+test "a repeated edge and its ends are spelled as they were first given" (keys: List<SmallNode>) {
+  // Edge k joins k and k + 1, and every other listing is from its far end.
+  edges = List.filled_by(keys.size, i => {
+    (key, spelling) = (keys[i], i ^ 5)
+    Edge(
+      Id { key, spelling },
+      Id { key: key + i % 2, spelling },
+      Id { key: key + 1 - i % 2, spelling },
+    )
+  })
+
+  analysis = analyze_by_key(edges, [])
+  expect analysis.bridges().map(id => id.key)
+    == Set.of(edges.map(edge => edge.id.key)).keys().sorted()
+  for id in analysis.bridges() + analysis.blocks().flat_map(block => block.edges) {
+    expect edges.first_where(edge => edge.id.key == id.key)?.id == id
+  }
+
+  given = edges.flat_map(edge => [edge.a, edge.b])
+  for id in named_nodes(analysis, edges) {
+    expect given.first_where(other => other.key == id.key) == id
+  }
+}
+
 test "edge ids that tie are one edge, whose conflict is reported as it was first given" {
   node = Id { key: 0, spelling: 0 }
   edges = [(7, 1), (3, 5), (7, 2), (3, 4), (3, 6)].map(((key, spelling)) => {
