@@ -35,6 +35,7 @@ fn main() -> u8 {
   edges: List<Edge<Spot, Tree>> = [
     Edge(:leaf(1), spot(1.0), spot(2.0)),
     Edge(:leaf(2), spot(2.0), spot(3.0)),
+    Edge(:node([:leaf(1), :leaf(1)]), spot(3.0), spot(2.0)),  // This is the second edge again.
   ]
 
   path = bridges.analyze_by(edges, is_left_of, is_lighter) catch _ { return 1 }

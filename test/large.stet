@@ -201,6 +201,32 @@ fn check_random_ids() {
   check(counts == expected, "the same graph by text ids")
 }
 
+fn check_repeated_edges() {
+  there = List.filled_by(n - 1, i => Edge<Int, Int>(i, i, i + 1))
+  var start = Clock.monotonic()
+  path = bridges.analyze(there + there.map(edge => Edge(edge.id, edge.b, edge.a)))
+  check(path.bridges().size == n - 1 and path.cut_nodes().size == n - 2, "a path listed twice")
+  report("a path listed from both ends", start)
+
+  var copies = List.filled(n, Edge<Text, Int>(1, "A", "B"))
+  start = Clock.monotonic()
+  pipe = bridges.analyze(copies)
+  check(pipe.bridges() == [1] and pipe.cut_nodes().is_empty(), "one pipe's weak points")
+  check(pipe.pieces_without_edge(1).sorted() == [["A"], ["B"]], "one pipe's pieces")
+  check(pipe.blocks() == [bridges.Block { nodes: ["A", "B"], edges: [1] }], "one pipe's block")
+  report("one edge listed a million times", start)
+
+  copies.push(Edge(1, "A", "C"))
+  start = Clock.monotonic()
+  check(is_refused(copies), "a last listing with different ends")
+  report("a conflict after a million copies", start)
+}
+
+fn is_refused(edges: [Edge<Text, Int>]) -> Bool {
+  _ = bridges.analyze(edges) catch _ { return true }
+  false
+}
+
 fn main() {
   check_shapes()
   check_small_pieces()
@@ -209,4 +235,5 @@ fn main() {
   check_large_answers_by_id()
   check_quick_questions()
   check_random_ids()
+  check_repeated_edges()
 }
