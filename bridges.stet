@@ -122,9 +122,18 @@ pub fn analyze_by<NodeId: Copy + Owned, EdgeId: Copy + Owned>(
   }
 
   (node_numbering, node_numbers) = numbering.number(mentions, node_before)
+  proof if orders_edges { repeats_agree(edges, edge_numbering, edge_numbers) }
+  proof if orders_both {
+    conflicts_agree(edges, edge_numbering, edge_numbers, nodes, node_numbering, node_numbers)
+  }
+
   end_numbers = node_numbers[nodes.size..]
   ends = listings.merge(edge_numbering.ids.size, edge_numbers, end_numbers) catch conflict {
     fail DuplicateEdge { id: edge_numbering.ids[conflict.edge] }
+  }
+
+  proof if orders_both {
+    merge_agrees(edges, edge_numbering, edge_numbers, nodes, node_numbering, node_numbers, ends)
   }
 
   by_number = numbered.analyze(node_numbering.ids.size, ends)

@@ -76,7 +76,18 @@ pub fn make_study(
   bridges.analyze(edges, nodes).study(sources, demands)
 }
 
-// Two listings of the same graph have the same bridges, cut nodes and blocks.
+// However often an edge is listed, it's never twice among the bridges or in a block.
+pub fn analyze_with_repeats(edges: [Edge<Int, Int>], nodes: [Int]) -> Analysis<Int, Int> {
+  claim if succeeds {
+    result.bridges().all_distinct(id => id)
+      and every block in result.blocks() { block.edges.all_distinct(id => id) }
+  }
+
+  bridges.analyze(edges, nodes)
+}
+
+// Two listings of the same graph have the same bridges, cut nodes and blocks, however often each
+// lists an edge. So a copy never hides a bridge.
 pub fn analyze_twice(
   edges: [Edge<Int, Int>],
   nodes: [Int],

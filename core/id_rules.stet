@@ -6,21 +6,28 @@ part of bridges
 // each distinct node id and an edge for each distinct edge id, which joins the numbers of the ends
 // of every listing with that id.
 pub spec fn Analysis.is_of(self, edges: [Edge<NodeId, EdgeId>], nodes: [NodeId]) -> Bool {
-  @nodes.is_of(node_ids(edges, nodes)) and @edges.is_of(edge_ids(edges)) and every edge in edges {
-    every number, ends in @graph().edges {
-      if @edges.is_number_of(number, edge.id) { are_ends_of(@nodes, ends, edge) }
-    }
-  }
+  @nodes.is_of(node_ids(edges, nodes))
+    and @edges.is_of(edge_ids(edges))
+    and are_ends_of(@graph().edges, edges, @nodes, @edges)
 }
 
-// Whether two numbers are those of an edge's ends, either way round.
+// Whether each listing's number has its ends' numbers. A repeat may have them the other way round.
 spec fn are_ends_of<NodeId: Copy + Owned, EdgeId: Copy + Owned>(
-  ranks: Numbering<NodeId>,
-  ends: numbered.Ends,
-  edge: Edge<NodeId, EdgeId>,
+  by_number: [numbered.Ends],
+  edges: [Edge<NodeId, EdgeId>],
+  node_ranks: Numbering<NodeId>,
+  edge_ranks: Numbering<EdgeId>,
 ) -> Bool {
-  (ranks.is_number_of(ends.a, edge.a) and ranks.is_number_of(ends.b, edge.b))
-    or (ranks.is_number_of(ends.a, edge.b) and ranks.is_number_of(ends.b, edge.a))
+  every index, edge in edges {
+    every number, ends in by_number {
+      if edge_ranks.is_number_of(number, edge.id) {
+        (node_ranks.is_number_of(ends.a, edge.a) and node_ranks.is_number_of(ends.b, edge.b))
+          or (repeats(edges, index, edge_ranks.before)
+            and node_ranks.is_number_of(ends.a, edge.b)
+            and node_ranks.is_number_of(ends.b, edge.a))
+      }
+    }
+  }
 }
 
 spec fn Analysis.graph(self) -> Graph { @by_number.subject() }
