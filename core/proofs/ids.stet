@@ -22,12 +22,7 @@ proof fn repeats_agree<NodeId: Copy + Owned, EdgeId: Copy + Owned>(
     every j, other in edges {
       is_same(edge.id, other.id, ranks.before) == (numbers[i] == numbers[j])
     }
-  } by {
-    numbering.numbers_compare(ranks, edge_ids(edges), i, j, numbers[i], numbers[j])
-    numbering.numbers_compare(ranks, edge_ids(edges), j, i, numbers[j], numbers[i])
   }
-
-  numbering.only_numbers(ranks, edge_ids(edges), numbers)
 }
 
 // Two listings have the same ends just when their ends have the same numbers.
@@ -115,20 +110,4 @@ proof fn merge_agrees<NodeId: Copy + Owned, EdgeId: Copy + Owned>(
   require listings.are_first_ends(merged, edge_numbers, node_numbers[nodes.size..], 0)
   require not listings.has_conflict(edge_numbers, node_numbers[nodes.size..])
   claim are_ends_of(merged, edges, node_ranks, edge_ranks)
-
-  ends = node_numbers[nodes.size..]
-  repeats_agree(edges, edge_ranks, edge_numbers)
-  numbering.only_numbers(edge_ranks, edge_ids(edges), edge_numbers)
-  prove every i, edge in edges {
-    node_ranks.is_number_of(ends[2 * i], edge.a)
-      and node_ranks.is_number_of(ends[2 * i + 1], edge.b)
-  }
-
-  prove every i, number in edge_numbers {
-    (merged[number].a == ends[2 * i] and merged[number].b == ends[2 * i + 1])
-      or (repeats(edges, i, edge_ranks.before)
-        and listings.joins(ends, i, merged[number].a, merged[number].b))
-  } by {
-    prove not listings.conflicts(edge_numbers, ends, i)
-  }
 }
