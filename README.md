@@ -1,6 +1,6 @@
 # bridges
 
-Finds the single points of failure in an undirected graph: each *bridge* (an edge) and *cut node* whose loss would split it. It also builds each component's tree of blocks and cut nodes, and lists the pieces that any one removal would leave. Given sources and demands, it says who each loss cuts off, and ranks the losses. It uses Schmidt's chain decomposition. Disconnected graphs, parallel edges and self-loops are all fine.
+Finds the single points of failure in an undirected graph: each *bridge* (an edge) and *cut node* whose loss would split it. It also builds each component's tree of blocks and cut nodes, and lists the pieces that any one removal would leave. Given sources and demands, it says who each loss cuts off, and ranks the losses. It uses Schmidt's chain decomposition. Disconnected graphs, parallel edges, self-loops and edges that are listed more than once are all fine.
 
 Add it to your program with `stet add PATH/TO/THIS/FOLDER graphs/bridges`.
 
@@ -34,9 +34,14 @@ demo/main.stet is a longer example, which reports who loses water when a pipe bu
 | `analyze(edges, nodes = [])` | Your ids can be compared with `<`: integers, text, tuples, or a record that `is Ordered`. |
 | `analyze_by(edges, node_before, edge_before, nodes = [])` | You have your own comparisons. Each is a named function that says whether one id comes strictly before another. Two ids are the same if neither does, and answers use the one that was given first, looking in `nodes` before `edges`, and at an edge's `a` before its `b`. |
 
-The graph's nodes are the ends of its edges and any others in `nodes`, where repeats do no harm. Both calls fail with `DuplicateEdge` if two edges have the same id. They sort the ids to number them, and the rest takes linear time. Reordering the input changes no answer, nor the order within one, apart from which spelling stands for ids that your comparison ties.
+The graph's nodes are the ends of its edges and any others in `nodes`, where repeats do no harm. Both calls sort the ids to number them, and the rest takes linear time. Reordering the input changes no answer, nor the order within one, apart from which spelling stands for ids that your comparison ties.
 
-If your nodes and edges are already numbered from 0, `import graphs/bridges/numbered { Ends }` and skip the sort. `numbered.analyze(2, [Ends { a: 0, b: 1 }])` takes the number of nodes and the edges, and answers the same questions by number. An edge's number is its index, and a number that's out of range is a panic.
+An edge may be listed more than once, as when you join several districts' lists, or list each room's corridors.
+- Listings with the same id and the same ends are one edge. It may come up any number of times, anywhere in the list and from either end, and so may a self-loop. Your comparisons match both the ids and the ends, and answers use the spellings that were given first.
+- Edges with different ids are different edges, even between the same two nodes.
+- If one id is listed with *different* ends, both calls fail with `DuplicateEdge` and the lowest such `id`. Skipping the later listing could drop a real edge, and would let the order of your list change the answers.
+
+If your nodes and edges are already numbered from 0, `import graphs/bridges/numbered { Ends }` and skip the sort. `numbered.analyze(2, [Ends { a: 0, b: 1 }])` takes the number of nodes and the edges, and answers the same questions by number. An edge's number is its index, so each place in the list is its own edge. A number that's out of range is a panic.
 
 ## Asking about it
 
@@ -121,12 +126,12 @@ An analysis from `numbered` has `study` too, with the same methods and its own `
 - Every call finishes, and never panics on numbers that are in range, given enough memory. So no total overflows.
 
 **For `analyze` and `analyze_by`,** if your comparisons are consistent orders of the ids that you give and ask about:
-- The graph that's analyzed is yours, with each id's rank for its number. Each answer is the one above for that graph, with ids in place of the numbers.
+- The graph that's analyzed is yours, with each id's rank for its number, and one edge for each edge id, however often it's listed. Each answer is the one above for that graph, with ids in place of the numbers.
 - Of ids that your comparison ties, answers use the one that was given first.
-- They fail exactly when an edge id is repeated, and report the lowest such id. A question fails exactly when its id isn't in the graph.
+- They fail exactly when an edge id is listed with different ends, and report the lowest such id. A question fails exactly when its id isn't in the graph.
 - A study is of your sources and demands, with numbers in place of ids, and its answers are the ones above. It fails for an unknown node before anything else, with the lowest such id as it was first given, and otherwise just as it would by number.
 - Every call finishes and never panics, given enough memory, and comparisons that do the same.
-- With `analyze`, reordering the nodes, the edges or an edge's ends changes no bridge, cut node or block.
+- With `analyze`, reordering the nodes, the edges or an edge's ends changes no bridge, cut node or block, and nor does listing an edge again. No edge is twice among the bridges or in a block.
 
 The proofs about ids stop at `Int` ids, with `<` or with any comparison at all, which proved.stet gives to the generic code. Other types of ids run the same code. If a claim of your own relies on one of these, Stet proves it again for your types, which can take minutes and may not succeed.
 
@@ -134,8 +139,8 @@ A file that says `must not panic` can't call this package, even by number, since
 
 ## What's only tested
 
-- That reordering the input changes nothing else, such as the order of blocks, of pieces or of the nodes that a loss cuts off, and changes only spellings with `analyze_by`.
-- The running times. test/large.stet runs paths, stars and other awkward shapes of a million nodes, and asks millions of questions about them, by number and by id. test/large_study.stet does the same for studies, by id. Each fails if a part takes 30 s, so it catches a step that's quadratic on those shapes, but not a small slowdown. A random graph of a million nodes and two million edges takes about 1 s by number, and 3 to 4 s with text ids. Analyzing a path of a million nodes, studying it and ranking every loss takes under 1 s.
+- That reordering the input or repeating an edge changes nothing else, such as the order of blocks, of pieces or of the nodes that a loss cuts off, and changes only spellings with `analyze_by`.
+- The running times. test/large.stet runs paths, stars and other awkward shapes of a million nodes, and asks millions of questions about them, by number and by id. test/large_study.stet does the same for studies, by id. Each fails if a part takes 30 s, so it catches a step that's quadratic on those shapes, but not a small slowdown. A random graph of a million nodes and two million edges takes about 1 s by number, and 3 to 4 s with text ids. Analyzing a path of a million nodes, studying it and ranking every loss takes under 1 s. So does analyzing that path listed from both ends, or one edge listed a million times.
 - Ids of other types, such as text and records.
 
 As a check on the definitions, the answers are also compared with a model that deletes and searches, on every simple graph of up to 6 nodes, and on generated graphs with parallel edges and self-loops. So are a study's, on such generated graphs, and with every choice of sources on every simple graph of up to 5 nodes.
