@@ -112,28 +112,29 @@ An analysis from `numbered` has `study` too, with the same methods and its own `
 - An edge is called a bridge exactly when its ends aren't connected without it.
 - A node is called a cut node exactly when its loss parts two other nodes that were connected.
 - The pieces of a removal list each remaining node of that component once, and nothing else. Two nodes are in the same piece exactly when they're still connected. The same goes for the components.
-- A block's nodes stay connected whichever other node of the graph is lost, and no node could be added to them. Its edges are those that join two of them. `blocks` and `block_trees` list every such block once, and nothing else. Every node is in a block, and so is every edge but a self-loop.
+- Any two nodes of a block are connected, and stay so when any third node is lost. No node could be added with that still true. A block's edges are those that join two of its nodes.
+- `blocks` and `block_trees` list every such block once, and nothing else. Every node is in a block, and so is every edge but a self-loop.
 - Each component has one tree, with just its own blocks and cut nodes. A cut node is linked once to each block that it's in, and to no other. The links join the whole tree, and make no cycle.
 - Bridges, cut nodes, and each block's nodes and edges are in ascending order. Components and trees are in order of their lowest nodes, and `blocks` follows the trees.
 - Every call finishes, and never panics on numbers that are in range, given enough memory.
 
 **For every study of such a graph,** where "supplied" means connected to a source that remains:
 - The unsupplied nodes are exactly those that no source reaches, in ascending order, with their total demand.
-- A loss's list has each node that was supplied before it and isn't afterward once, and nothing else. Its count and total are those of just those nodes.
-- A ranking has each edge that cuts off a node, or each node that cuts off another, once and with those figures. It has nothing else, and is in the order given above.
-- A node depends on exactly the edges and other nodes whose loss cuts it off. Each is listed once, and is farther than those before it, in that its loss cuts them off too.
-- Making it fails exactly when an amount is negative or the total is too large. A negative amount comes first, and the lowest such node is reported.
+- A loss is said to cut off exactly the nodes that were supplied before it and aren't afterward. Each is listed once, and the loss's count and total cover just those nodes.
+- A ranking has exactly the edges that cut off a node, or the nodes that cut off another. Each is listed once, with its count and total. Greater demand comes first, then more nodes, then the lower id.
+- A node depends on exactly the edges and other nodes whose loss cuts it off. Each is listed once, from the nearest to the farthest.
+- Making a study fails exactly when an amount is negative or the total is too large. If any amount is negative, it reports the lowest node that has one.
 - Every call finishes, and never panics on numbers that are in range, given enough memory. So no total overflows.
 
-**For `analyze` and `analyze_by`,** if your comparisons are consistent orders of the ids that you give and ask about:
-- The graph that's analyzed is yours, with each id's rank for its number, and one edge for each edge id, however often it's listed. Each answer is the one above for that graph, with ids in place of the numbers.
+**For `analyze` and `analyze_by` with `Int` ids,** if your comparisons are consistent orders of the ids that you give and ask about:
+- The rules above hold for your graph, sources and demands, with your ids in place of the numbers. An edge counts once, however often it's listed.
 - Of ids that your comparison ties, answers use the one that was given first.
-- They fail exactly when an edge id is listed with different ends, and report the lowest such id. A question fails exactly when its id isn't in the graph.
-- A study is of your sources and demands, with numbers in place of ids, and its answers are the ones above. It fails for an unknown node before anything else, with the lowest such id as it was first given, and otherwise just as it would by number.
-- Every call finishes and never panics, given enough memory, and comparisons that do the same.
+- Both calls fail exactly when an edge id is listed with different ends, and report the lowest such id. A question fails exactly when its id isn't in the graph.
+- Making a study also fails if a source or a demand names an unknown node. That comes before its other failures, and reports the lowest such id, as it was first given.
+- Every call finishes and never panics, given enough memory, unless your comparison hangs or panics.
 - With `analyze`, reordering the nodes, the edges or an edge's ends changes no bridge, cut node or block, and nor does listing an edge again. No edge is twice among the bridges or in a block.
 
-The proofs about ids stop at `Int` ids, with `<` or with any comparison at all, which proved.stet gives to the generic code. Other types of ids run the same code. If a claim of your own relies on one of these, Stet proves it again for your types, which can take minutes and may not succeed.
+Other types of ids, such as text, run the same code but are only tested. If a claim of your own relies on one of these rules, Stet proves it again for your types, which can take minutes and may not succeed.
 
 A file that says `must not panic` can't call this package, even by number, since that line doesn't use these proofs. Write `claim never panics` on your function, or `must only panic explicitly`.
 
