@@ -1,0 +1,104 @@
+// A comparison that contradicts the order of the ids is refused, and a consistent one never is.
+
+import runtime
+import sim
+import tasks
+import ../bridges { Analysis, Edge }
+
+// Returns none if the graph is refused for its comparison. Any other panic fails the test.
+fn unless_refused<NodeId: Copy + Owned, EdgeId: Copy + Owned>(
+  edges: [Edge<NodeId, EdgeId>],
+  take node_before: fn(NodeId, NodeId) -> Bool,
+  take edge_before: fn(EdgeId, EdgeId) -> Bool,
+  nodes: [NodeId] = [],
+) -> Analysis<NodeId, EdgeId>? {
+  sim.allow_panics(1)
+  tasks.isolated(() => {
+    bridges.analyze_by(edges, node_before, edge_before, nodes)
+  }) catch tasks.StopReport(_) {
+    stop = runtime.last_stop() else panic("a stop has details")
+    expect stop.message.contains("the comparison isn't a consistent order")
+    return none
+  }
+}
+
+fn is_less<Id: Ordered>(a: Id, b: Id) -> Bool { a < b }
+
+const nan = 0.0 / 0.0
+
+// Returns the path from `start` through 1, 2 and 3, with its edges in some order. Each bit of
+// `flips` turns one edge around.
+fn float_path(start: F64, order: [Int], flips: Int) -> List<Edge<F64, Int>> {
+  nodes = [start, 1.0, 2.0, 3.0]
+  order.map(id => {
+    flip = (flips >> (id - 1)) & 1
+    Edge(id, nodes[id - 1 + flip], nodes[id - flip])
+  })
+}
+
+test "a path with a NaN is refused, however it's listed" {
+  order = each([1, 2, 3], [1, 3, 2], [2, 1, 3], [2, 3, 1], [3, 1, 2], [3, 2, 1])
+  flips = each(0..8)
+  expect unless_refused(float_path(nan, order, flips), is_less, is_less) is none
+
+  analysis = bridges.analyze_by(float_path(0.0, order, flips), is_less, is_less)
+  expect analysis.bridges() == [1, 2, 3] and analysis.cut_nodes() == [1.0, 2.0]
+}
+
+data Point { x: Int, y: Int }
+
+fn Point.new(x: Int, y: Int) -> Point { Point { x, y } }
+
+// This puts each of (0, 1) and (1, 0) before the other.
+fn is_less_in_either(a: Point, b: Point) -> Bool { a.x < b.x or a.y < b.y }
+
+fn is_less_by_x_then_y(a: Point, b: Point) -> Bool { (a.x, a.y) < (b.x, b.y) }
+
+fn grid(side: Size) -> List<Edge<Point, Int>> {
+  var edges = List<Edge<Point, Int>>()
+  for y in 0..side {
+    for x in 0..side {
+      if x + 1 < side { edges.push(Edge(edges.size, Point(x, y), Point(x + 1, y))) }
+      if y + 1 < side { edges.push(Edge(edges.size, Point(x, y), Point(x, y + 1))) }
+    }
+  }
+
+  edges
+}
+
+test "a grid is refused if either coordinate can put a point first" {
+  side = each(2, 3, 10)
+  expect unless_refused(grid(side), is_less_in_either, is_less) is none
+
+  analysis = bridges.analyze_by(grid(side), is_less_by_x_then_y, is_less)
+  expect analysis.components().map(nodes => nodes.size) == [side * side]
+  expect analysis.bridges().is_empty() and analysis.cut_nodes().is_empty()
+}
+
+test "a comparison only has to be consistent on the ids that are given" {
+  edges = [Edge(1, Point(0, 0), Point(1, 1)), Edge(2, Point(1, 1), Point(2, 2))]
+  analysis = bridges.analyze_by(edges, is_less_in_either, is_less)
+  expect analysis.bridges() == [1, 2] and analysis.cut_nodes() == [Point(1, 1)]
+}
+
+test "a comparison of edge ids is refused too, even if an id has different ends" {
+  var edges: List<Edge<Text, Point>> = [Edge(Point(0, 1), "A", "B"), Edge(Point(1, 0), "B", "C")]
+  expect unless_refused(edges, is_less, is_less_in_either) is none
+
+  edges.push(Edge(Point(0, 1), "C", "D"))
+  expect unless_refused(edges, is_less, is_less_in_either) is none
+}
+
+test "a comparison of nodes is refused before an id with different ends is" {
+  edges = [Edge(1, 1.0, 2.0), Edge(1, 2.0, 3.0), Edge(2, 3.0, nan)]
+  expect unless_refused(edges, is_less, is_less) is none
+}
+
+fn is_far_below(a: F64, b: F64) -> Bool { b - a > 1.0 }
+
+test "nearby ids may count as the same, where that's consistent" {
+  edges = [Edge(1, 0.0, 10.0), Edge(2, 0.1, 20.0), Edge(3, 5.0, 30.0)]
+  analysis = bridges.analyze_by(edges, is_far_below, is_less)
+  expect analysis.components() == [[0.0, 10.0, 20.0], [5.0, 30.0]]
+  expect analysis.bridges() == [1, 2, 3] and analysis.cut_nodes() == [0.0]
+}
