@@ -14,6 +14,9 @@
 8. Once ids are found, making a study takes linear time, however many sources I have. A loss's count and total take constant time. Listing who it cuts off, or what a node depends on, takes time in proportion to the list.
 9. Ranking every loss never takes quadratic time, whatever my graph's shape.
 10. A pipe that I list twice is still one pipe. Its copy never hides a bridge, and no block, ranking or other list has it twice.
+11. Once my graph's node ids and edge ids are in order, my comparisons, asked both ways round, must agree with that order on these pairs: each id that I gave and the one that stands for it, each id that I gave and the next lower and next higher ones, and the two ends of each listing. If they don't, I get a refusal, and never an answer or a `DuplicateEdge`.
+12. A comparison that's consistent on my graph's ids is never refused.
+13. Checking my comparisons adds only linear time, and none to `analyze` or `numbered`.
 
 ## Other rules
 - The order of pieces, of the nodes in a piece or a component, and of the nodes that a loss cuts off isn't promised beyond rule 5. They aren't sorted, since that would cost more than rules 6 and 8 allow.

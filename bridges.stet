@@ -106,6 +106,7 @@ pub fn analyze_by<NodeId: Copy + Owned, EdgeId: Copy + Owned>(
 
   claim if orders_edges and fails { has_repeat(edges, edge_before) }
   claim if orders_both and succeeds { result.is_of(edges, nodes) }
+  claim if succeeds { result.agrees_with_comparisons(edges, nodes) }
   claim if succeeds { identical(result.nodes.before, node_before) }
   claim if succeeds { identical(result.edges.before, edge_before) }
   claim if orders_both { numbering.refuse_order never called }

@@ -30,6 +30,38 @@ spec fn are_ends_of<NodeId: Copy + Owned, EdgeId: Copy + Owned>(
   }
 }
 
+// Whether the comparisons, which may be any at all, agree with the numbered graph on where each of
+// the given ids belongs, and on which end of each listing comes first.
+spec fn Analysis.agrees_with_comparisons(
+  self,
+  edges: [Edge<NodeId, EdgeId>],
+  nodes: [NodeId],
+) -> Bool {
+  (every node in nodes {
+    any number in 0..@nodes.ids.size { @nodes.belongs_at(number, node) }
+  })
+    and every edge in edges {
+      any number, ends in @graph().edges {
+        @edges.belongs_at(number, edge.id)
+          and (ends_belong_at(ends.a, ends.b, edge, @nodes)
+            or ends_belong_at(ends.b, ends.a, edge, @nodes))
+      }
+    }
+}
+
+// Whether a listing's ends belong at these numbers, and compare with each other as the numbers do.
+spec fn ends_belong_at<NodeId: Copy + Owned, EdgeId: Copy + Owned>(
+  a: Int,
+  b: Int,
+  edge: Edge<NodeId, EdgeId>,
+  ranks: Numbering<NodeId>,
+) -> Bool {
+  ranks.belongs_at(a, edge.a)
+    and ranks.belongs_at(b, edge.b)
+    and ranks.before(edge.a, edge.b) == (a < b)
+    and ranks.before(edge.b, edge.a) == (b < a)
+}
+
 spec fn Analysis.graph(self) -> Graph { @by_number.subject() }
 
 // Whether some pieces are the numbered ones, with ids in place of the numbers.

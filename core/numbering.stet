@@ -113,6 +113,14 @@ pub spec fn Numbering.is_number_of(self, number: Int, id: Id) -> Bool {
   0 <= number < @ids.size and is_same(@ids[number], id, @before)
 }
 
+// Whether an id is the same as the one with this number, and is strictly between its neighbors.
+pub spec fn Numbering.belongs_at(self, number: Int, id: Id) -> Bool {
+  @is_number_of(number, id)
+    and (number == 0 or (@before(@ids[number - 1], id) and not @before(id, @ids[number - 1])))
+    and (number == @ids.size - 1
+      or (@before(id, @ids[number + 1]) and not @before(@ids[number + 1], id)))
+}
+
 pub spec fn Numbering.knows(self, id: Id) -> Bool {
   any number in 0..@ids.size { @is_number_of(number, id) }
 }

@@ -1,5 +1,6 @@
 // A comparison that contradicts the order of the ids is refused, and a consistent one never is.
 
+import random
 import runtime
 import sim
 import tasks
@@ -101,4 +102,77 @@ test "nearby ids may count as the same, where that's consistent" {
   analysis = bridges.analyze_by(edges, is_far_below, is_less)
   expect analysis.components() == [[0.0, 10.0, 20.0], [5.0, 30.0]]
   expect analysis.bridges() == [1, 2, 3] and analysis.cut_nodes() == [0.0]
+}
+
+// Any comparison of a few ids is just a list of the pairs that it's true of.
+fn is_listed(a: Int, b: Int, pairs: List<(Int, Int)>) -> Bool { pairs.has((a, b)) }
+
+// Returns a consistent order of the ids below `count`, often with ties, and then reverses up to
+// three of its answers. With so few mistakes, a check that skips some kind of pair misses them all.
+fn damaged_order(count: Size, edit rng: random.Rng) -> List<(Int, Int)> {
+  keys = List.filled_by(count, _ => rng.below(3))
+  mistakes = List.filled_by(rng.below(4), _ => rng.below(count * count))
+  var pairs = List<(Int, Int)>()
+  for a in 0..count {
+    for b in 0..count {
+      if (keys[a] < keys[b]) != mistakes.has(a * count + b) { pairs.push((a, b)) }
+    }
+  }
+
+  pairs
+}
+
+// A comparison is consistent if it orders the ids by how many come before them.
+fn is_consistent(pairs: [(Int, Int)], ids: [Int]) -> Bool {
+  ranks = Map.of(ids, id => (id, ids.count(other => pairs.has((other, id)))))
+  ids.all(a => ids.all(b => pairs.has((a, b)) == (ranks[a] < ranks[b])))
+}
+
+// Returns the places in an order where an id ties with what's there, and is between its neighbors.
+fn places(id: Int, order: [Int], pairs: [(Int, Int)]) -> List<Int> {
+  verdicts = order.map(other => (pairs.has((other, id)), pairs.has((id, other))))
+  List<Int>.filled_by(order.size, at => at).filter(at => {
+    verdicts[at] == (false, false)
+      and (at == 0 or verdicts[at - 1] == (true, false))
+      and (at == order.size - 1 or verdicts[at + 1] == (false, true))
+  })
+}
+
+test "any comparison of nodes agrees with the answer, or is inconsistent and refused" (seed: u64) {
+  var rng = random.new(seed)
+  for _ in 0..20 {
+    pairs = damaged_order(5, edit rng)
+    nodes = List<Int>.filled_by(rng.below(4), _ => rng.below(5))
+    edges = List.filled_by(rng.below(5), id => Edge<Int, Int>(id, rng.below(5), rng.below(5)))
+    analysis = unless_refused(edges, is_listed(_, _, pairs), is_less, nodes) else {
+      expect not is_consistent(pairs, nodes + edges.flat_map(edge => [edge.a, edge.b]))
+      continue
+    }
+
+    // With no sources, this is all the nodes in ascending order.
+    order = analysis.study([], []).unsupplied().nodes
+    for node in nodes { expect not places(node, order, pairs).is_empty() }
+    for edge in edges {
+      verdict = (pairs.has((edge.a, edge.b)), pairs.has((edge.b, edge.a)))
+      expect places(edge.a, order, pairs).any(a => {
+        places(edge.b, order, pairs).any(b => verdict == (a < b, b < a))
+      })
+    }
+  }
+}
+
+test "any comparison of edges agrees with the answer, or is inconsistent and refused" (seed: u64) {
+  var rng = random.new(seed)
+  for _ in 0..20 {
+    pairs = damaged_order(5, edit rng)
+    ids = List<Int>.filled_by(1 + rng.below(8), _ => rng.below(5))
+    analysis = unless_refused(ids.map(id => Edge(id, 0, 1)), is_less, is_listed(_, _, pairs)) else {
+      expect not is_consistent(pairs, ids)
+      continue
+    }
+
+    // The edges are parallel, so one block has them all, in ascending order.
+    order = analysis.blocks()[0].edges
+    for id in ids { expect not places(id, order, pairs).is_empty() }
+  }
 }
