@@ -83,7 +83,8 @@ pub fn analyze<NodeId: Key + Ordered + Copy + Owned, EdgeId: Key + Ordered + Cop
   claim never panics
   claim terminates
 
-  analyze_by(edges, is_less, is_less, nodes)
+  // `<` is always a consistent order of a Key, so it isn't worth the time to check.
+  number_and_analyze(edges, is_less, is_less, nodes, checks_order: false)
 }
 
 fn is_less<Id: Ordered>(a: Id, b: Id) -> Bool { a < b }
@@ -91,6 +92,9 @@ fn is_less<Id: Ordered>(a: Id, b: Id) -> Bool { a < b }
 // Analyzes a graph with your own way to compare ids. Each function says whether its first id comes
 // strictly before its second, and has to be a consistent order, as for a sort. Two ids are the same
 // if neither comes first, and answers then use whichever of them was given first.
+//
+// It's a panic if a comparison contradicts the sorted order, on an id and those next to it or on an
+// edge's two ends. That doesn't catch every mistake, and README.md says which can get through.
 pub fn analyze_by<NodeId: Copy + Owned, EdgeId: Copy + Owned>(
   edges: [Edge<NodeId, EdgeId>],
   take node_before: Before<NodeId>,
@@ -113,6 +117,32 @@ pub fn analyze_by<NodeId: Copy + Owned, EdgeId: Copy + Owned>(
   claim never panics except [numbering.refuse_order]
   claim terminates
 
+  number_and_analyze(edges, node_before, edge_before, nodes, checks_order: true)
+}
+
+fn number_and_analyze<NodeId: Copy + Owned, EdgeId: Copy + Owned>(
+  edges: [Edge<NodeId, EdgeId>],
+  take node_before: Before<NodeId>,
+  take edge_before: Before<EdgeId>,
+  nodes: [NodeId],
+  checks_order: Bool,
+) -> Analysis<NodeId, EdgeId> fails DuplicateEdge<EdgeId> {
+  spec orders_edges = is_order(edge_ids(edges), old edge_before)
+  spec orders_both = orders_edges and is_order(node_ids(edges, nodes), old node_before)
+  claim if orders_both { fails == has_conflict(edges, node_before, edge_before) }
+  claim if orders_both and fails DuplicateEdge { id } {
+    is_lowest_conflict(id, edges, node_before, edge_before)
+  }
+
+  claim if orders_edges and fails { has_repeat(edges, edge_before) }
+  claim if orders_both and succeeds { result.is_of(edges, nodes) }
+  claim if checks_order and succeeds { result.agrees_with_comparisons(edges, nodes) }
+  claim if succeeds { identical(result.nodes.before, node_before) }
+  claim if succeeds { identical(result.edges.before, edge_before) }
+  claim if orders_both { numbering.refuse_order never called }
+  claim never panics except [numbering.refuse_order]
+  claim terminates
+
   (edge_numbering, edge_numbers) = numbering.number(edges.map(edge => edge.id), edge_before)
   var mentions = copy nodes
   for done, edge in edges {
@@ -129,6 +159,17 @@ pub fn analyze_by<NodeId: Copy + Owned, EdgeId: Copy + Owned>(
   }
 
   end_numbers = node_numbers[nodes.size..]
+  if checks_order {
+    for i, node in nodes { node_numbering.check_place(node, node_numbers[i]) }
+    for i, edge in edges {
+      (a, b) = (end_numbers[2 * i], end_numbers[2 * i + 1])
+      edge_numbering.check_place(edge.id, edge_numbers[i])
+      node_numbering.check_place(edge.a, a)
+      node_numbering.check_place(edge.b, b)
+      node_numbering.check_pair(edge.a, a, edge.b, b)
+    }
+  }
+
   ends = listings.merge(edge_numbering.ids.size, edge_numbers, end_numbers) catch conflict {
     fail DuplicateEdge { id: edge_numbering.ids[conflict.edge] }
   }

@@ -22,12 +22,8 @@ pub fn number<Id: Copy + Owned>(
     result.0.is_of(ids) and every index, id in ids { result.0.is_number_of(result.1[index], id) }
   }
 
-  claim if is_order(ids, before) { refuse_order never called }
-  claim never panics except [refuse_order]
+  claim never panics
   claim terminates
-
-  // With `<=` for an order, each mention of a node would silently become a node of its own.
-  if ids.first() is some(id) and before(id, id) { refuse_order() }
 
   spec given = ids
   var numbers = List<Size>.filled(ids.size, 0), mentions = List<Mention<Id>>()
@@ -61,9 +57,26 @@ pub fn number<Id: Copy + Owned>(
   (Numbering { ids: distinct, before }, numbers)
 }
 
+// Refuses a comparison that doesn't tie an id with the one that has its number, or doesn't put it
+// between that one's neighbors. Trying it against all the others would take quadratic time.
+pub fn Numbering.check_place(self, id: Id, number: Size) {
+  for near in max(number - 1, 0)..min(number + 2, @ids.size) {
+    @check_pair(id, number, @ids[near], near)
+  }
+}
+
+// Refuses a comparison that doesn't order two ids as their numbers are, asked both ways round.
+pub fn Numbering.check_pair(self, a: Id, a_number: Size, b: Id, b_number: Size) {
+  if @before(a, b) != (a_number < b_number) or @before(b, a) != (b_number < a_number) {
+    refuse_order()
+  }
+}
+
 // This is a function so that claims can allow this one panic, and say when it happens.
 pub fn refuse_order() -> never {
-  panic("an id can't come before itself, so compare ids with < and not <=")
+  panic(
+    "the comparison isn't a consistent order: look for a NaN, and compare ids with < and not <="
+  )
 }
 
 // Returns an id's number, by binary search.

@@ -25,6 +25,14 @@ fn unless_refused<NodeId: Copy + Owned, EdgeId: Copy + Owned>(
 
 fn is_less<Id: Ordered>(a: Id, b: Id) -> Bool { a < b }
 
+fn is_at_most(a: Int, b: Int) -> Bool { a <= b }
+
+test "an order that isn't strict is refused" {
+  expect unless_refused([Edge(1, 1, 1)], is_at_most, is_less) is none
+  expect unless_refused([Edge(1, 1, 1)], is_less, is_at_most) is none
+  expect unless_refused(List<Edge<Int, Int>>(), is_at_most, is_less, nodes: [1]) is none
+}
+
 const nan = 0.0 / 0.0
 
 // Returns the path from `start` through 1, 2 and 3, with its edges in some order. Each bit of
