@@ -111,6 +111,7 @@ pub fn analyze_by<NodeId: Copy + Owned, EdgeId: Copy + Owned>(
   claim if orders_edges and fails { has_repeat(edges, edge_before) }
   claim if orders_both and succeeds { result.is_of(edges, nodes) }
   claim if succeeds { result.agrees_with_comparisons(edges, nodes) }
+  claim if fails { check_comparisons returned _ }
   claim if succeeds { identical(result.nodes.before, node_before) }
   claim if succeeds { identical(result.edges.before, edge_before) }
   claim if orders_both { numbering.refuse_order never called }
@@ -137,6 +138,7 @@ fn number_and_analyze<NodeId: Copy + Owned, EdgeId: Copy + Owned>(
   claim if orders_edges and fails { has_repeat(edges, edge_before) }
   claim if orders_both and succeeds { result.is_of(edges, nodes) }
   claim if checks_order and succeeds { result.agrees_with_comparisons(edges, nodes) }
+  claim if checks_order and fails { check_comparisons returned _ }
   claim if succeeds { identical(result.nodes.before, node_before) }
   claim if succeeds { identical(result.edges.before, edge_before) }
   claim if orders_both { numbering.refuse_order never called }
@@ -153,23 +155,20 @@ fn number_and_analyze<NodeId: Copy + Owned, EdgeId: Copy + Owned>(
   }
 
   (node_numbering, node_numbers) = numbering.number(mentions, node_before)
+  if checks_order {
+    proof if orders_both {
+      orders_pass(edges, edge_numbering, edge_numbers, nodes, node_numbering, node_numbers)
+    }
+
+    check_comparisons(edges, edge_numbering, edge_numbers, nodes, node_numbering, node_numbers)
+  }
+
   proof if orders_edges { repeats_agree(edges, edge_numbering, edge_numbers) }
   proof if orders_both {
     conflicts_agree(edges, edge_numbering, edge_numbers, nodes, node_numbering, node_numbers)
   }
 
   end_numbers = node_numbers[nodes.size..]
-  if checks_order {
-    for i, node in nodes { node_numbering.check_place(node, node_numbers[i]) }
-    for i, edge in edges {
-      (a, b) = (end_numbers[2 * i], end_numbers[2 * i + 1])
-      edge_numbering.check_place(edge.id, edge_numbers[i])
-      node_numbering.check_place(edge.a, a)
-      node_numbering.check_place(edge.b, b)
-      node_numbering.check_pair(edge.a, a, edge.b, b)
-    }
-  }
-
   ends = listings.merge(edge_numbering.ids.size, edge_numbers, end_numbers) catch conflict {
     fail DuplicateEdge { id: edge_numbering.ids[conflict.edge] }
   }
@@ -178,8 +177,39 @@ fn number_and_analyze<NodeId: Copy + Owned, EdgeId: Copy + Owned>(
     merge_agrees(edges, edge_numbering, edge_numbers, nodes, node_numbering, node_numbers, ends)
   }
 
+  proof if checks_order {
+    checks_hold(edges, edge_numbering, edge_numbers, nodes, node_numbering, node_numbers, ends)
+  }
+
   by_number = numbered.analyze(node_numbering.ids.size, ends)
   Analysis { nodes: node_numbering, edges: edge_numbering, by_number }
+}
+
+// Refuses a comparison that contradicts the numbers that sorting by it gave to the ids.
+fn check_comparisons<NodeId: Copy + Owned, EdgeId: Copy + Owned>(
+  edges: [Edge<NodeId, EdgeId>],
+  edge_ranks: Numbering<EdgeId>,
+  edge_numbers: [Size],
+  nodes: [NodeId],
+  node_ranks: Numbering<NodeId>,
+  node_numbers: [Size],
+) {
+  require edge_numbers.size == edges.size and node_numbers.size == nodes.size + 2 * edges.size
+  require every number in edge_numbers { number < edge_ranks.ids.size }
+  require every number in node_numbers { number < node_ranks.ids.size }
+  claim all_belong(edges, edge_ranks, edge_numbers, nodes, node_ranks, node_numbers)
+  claim if all_belong(edges, edge_ranks, edge_numbers, nodes, node_ranks, node_numbers) {
+    numbering.refuse_order never called
+  }
+
+  for i, node in nodes { node_ranks.check_place(node, node_numbers[i]) }
+  for i, edge in edges {
+    (a, b) = (node_numbers[nodes.size + 2 * i], node_numbers[nodes.size + 2 * i + 1])
+    edge_ranks.check_place(edge.id, edge_numbers[i])
+    node_ranks.check_place(edge.a, a)
+    node_ranks.check_place(edge.b, b)
+    node_ranks.check_pair(edge.a, a, edge.b, b)
+  }
 }
 
 // Returns the edges whose loss would leave no way between their ends, in ascending order.

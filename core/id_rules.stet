@@ -39,14 +39,21 @@ spec fn Analysis.agrees_with_comparisons(
 ) -> Bool {
   (every node in nodes {
     any number in 0..@nodes.ids.size { @nodes.belongs_at(number, node) }
-  })
-    and every edge in edges {
-      any number, ends in @graph().edges {
-        @edges.belongs_at(number, edge.id)
-          and (ends_belong_at(ends.a, ends.b, edge, @nodes)
-            or ends_belong_at(ends.b, ends.a, edge, @nodes))
-      }
-    }
+  }) and every edge in edges { belongs_among(@graph().edges, edge, @nodes, @edges) }
+}
+
+// Whether a listing's id belongs at some edge's number, and its ends at that edge's ends.
+spec fn belongs_among<NodeId: Copy + Owned, EdgeId: Copy + Owned>(
+  by_number: [numbered.Ends],
+  edge: Edge<NodeId, EdgeId>,
+  node_ranks: Numbering<NodeId>,
+  edge_ranks: Numbering<EdgeId>,
+) -> Bool {
+  any number, ends in by_number {
+    edge_ranks.belongs_at(number, edge.id)
+      and (ends_belong_at(ends.a, ends.b, edge, node_ranks)
+        or ends_belong_at(ends.b, ends.a, edge, node_ranks))
+  }
 }
 
 // Whether a listing's ends belong at these numbers, and compare with each other as the numbers do.

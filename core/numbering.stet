@@ -18,6 +18,7 @@ pub fn number<Id: Copy + Owned>(
   claim identical(result.0.before, before)
   claim result.0.ids.size <= ids.size and result.1.size == ids.size
   claim every number in result.1 { number < result.0.ids.size }
+  claim every number in 0..result.0.ids.size { result.1.has(number) }
   claim if is_order(ids, before) {
     result.0.is_of(ids) and every index, id in ids { result.0.is_number_of(result.1[index], id) }
   }
@@ -41,6 +42,10 @@ pub fn number<Id: Copy + Owned>(
   var distinct = List<Id>()
   for done, mention in take mentions {
     invariant every number in numbers { number == 0 or number < distinct.size }
+    invariant every number in 0..distinct.size {
+      any i in 0..done { numbers[sorted[i].index] == number }
+    }
+
     invariant if is_order(given, before) {
       are_numbered(sorted, done, distinct, numbers, given, before)
     }
@@ -60,9 +65,13 @@ pub fn number<Id: Copy + Owned>(
 // Refuses a comparison that doesn't tie an id with the one that has its number, or doesn't put it
 // between that one's neighbors. Trying it against all the others would take quadratic time.
 pub fn Numbering.check_place(self, id: Id, number: Size) {
-  for near in max(number - 1, 0)..min(number + 2, @ids.size) {
-    @check_pair(id, number, @ids[near], near)
-  }
+  require number < @ids.size
+  claim @belongs_at(number, id)
+  claim if @belongs_at(number, id) { refuse_order never called }
+
+  @check_pair(id, number, @ids[number], number)
+  if number > 0 { @check_pair(id, number, @ids[number - 1], number - 1) }
+  if number + 1 < @ids.size { @check_pair(id, number, @ids[number + 1], number + 1) }
 }
 
 // Refuses a comparison that doesn't order two ids as their numbers are, asked both ways round.

@@ -111,3 +111,65 @@ proof fn merge_agrees<NodeId: Copy + Owned, EdgeId: Copy + Owned>(
   require not listings.has_conflict(edge_numbers, node_numbers[nodes.size..])
   claim are_ends_of(merged, edges, node_ranks, edge_ranks)
 }
+
+// Whether each id belongs at its number, and each listing's ends compare as their numbers do.
+spec fn all_belong<NodeId: Copy + Owned, EdgeId: Copy + Owned>(
+  edges: [Edge<NodeId, EdgeId>],
+  edge_ranks: Numbering<EdgeId>,
+  edge_numbers: [Size],
+  nodes: [NodeId],
+  node_ranks: Numbering<NodeId>,
+  node_numbers: [Size],
+) -> Bool {
+  edge_numbers.size == edges.size
+    and node_numbers.size == nodes.size + 2 * edges.size
+    and (every i, node in nodes { node_ranks.belongs_at(node_numbers[i], node) })
+    and every i, edge in edges {
+      at = nodes.size + 2 * i
+      edge_ranks.belongs_at(edge_numbers[i], edge.id)
+        and ends_belong_at(node_numbers[at], node_numbers[at + 1], edge, node_ranks)
+    }
+}
+
+// A consistent order agrees with the numbers on every pair of ids, and so on those that are
+// checked.
+proof fn orders_pass<NodeId: Copy + Owned, EdgeId: Copy + Owned>(
+  edges: [Edge<NodeId, EdgeId>],
+  edge_ranks: Numbering<EdgeId>,
+  edge_numbers: [Size],
+  nodes: [NodeId],
+  node_ranks: Numbering<NodeId>,
+  node_numbers: [Size],
+) {
+  require is_numbering(edge_ids(edges), edge_ranks, edge_numbers)
+  require is_numbering(node_ids(edges, nodes), node_ranks, node_numbers)
+  claim all_belong(edges, edge_ranks, edge_numbers, nodes, node_ranks, node_numbers)
+
+  given = node_ids(edges, nodes)
+  numbering.ids_belong(edge_ranks, edge_ids(edges), edge_numbers)
+  numbering.ids_belong(node_ranks, given, node_numbers)
+  prove every x, one in given {
+    every y, two in given {
+      node_ranks.before(one, two) == (node_numbers[x] < node_numbers[y])
+    }
+  } by {
+    numbering.numbers_compare(node_ranks, given, x, y, node_numbers[x], node_numbers[y])
+  }
+}
+
+// Merging keeps each listing's numbers, so what was checked of them is true of the graph.
+proof fn checks_hold<NodeId: Copy + Owned, EdgeId: Copy + Owned>(
+  edges: [Edge<NodeId, EdgeId>],
+  edge_ranks: Numbering<EdgeId>,
+  edge_numbers: [Size],
+  nodes: [NodeId],
+  node_ranks: Numbering<NodeId>,
+  node_numbers: [Size],
+  merged: [numbered.Ends],
+) {
+  require all_belong(edges, edge_ranks, edge_numbers, nodes, node_ranks, node_numbers)
+  require merged.size == edge_ranks.ids.size
+  require listings.are_first_ends(merged, edge_numbers, node_numbers[nodes.size..], 0)
+  require not listings.has_conflict(edge_numbers, node_numbers[nodes.size..])
+  claim every edge in edges { belongs_among(merged, edge, node_ranks, edge_ranks) }
+}
