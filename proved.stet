@@ -2,7 +2,7 @@
 // for a user's. Nothing runs this, and users can't import it.
 
 import ./bridges { Analysis, Demand, Edge, Study }
-import ./core/numbering { Before }
+import ./core/numbering { Before, is_same }
 
 // The comparisons may be any at all, even ones that tie ids or aren't an order.
 pub fn analyze_by_any_comparison(
@@ -11,6 +11,15 @@ pub fn analyze_by_any_comparison(
   take node_before: Before<Int>,
   take edge_before: Before<Int>,
 ) -> Analysis<Int, Int> {
+  // A node that ties with every id, as NaN does, can't swallow an edge between two different nodes.
+  spec has_wildcard = any id in bridges.node_ids(edges, nodes) {
+    every other: Int { is_same(id, other, old node_before) }
+  }
+
+  claim if has_wildcard and succeeds {
+    every edge in edges { is_same(edge.a, edge.b, node_before) }
+  }
+
   bridges.analyze_by(edges, node_before, edge_before, nodes)
 }
 
