@@ -227,6 +227,23 @@ fn is_refused(edges: [Edge<Text, Int>]) -> Bool {
   false
 }
 
+fn is_lower(a: Int, b: Int) -> Bool { a < b }
+
+// Comparisons of the user's own are checked, which can't afford to try every pair of ids.
+fn check_own_comparisons() {
+  var rng = random.new(1), edges = List.filled_by(n - 1, i => Edge<Int, Int>(i, i, i + 1))
+  rng.shuffle(edit edges)
+  var start = Clock.monotonic()
+  path = bridges.analyze_by(edges, is_lower, is_lower)
+  check(path.bridges().size == n - 1 and path.cut_nodes().size == n - 2, "a shuffled path")
+  report("a shuffled path, by the user's comparisons", start)
+
+  start = Clock.monotonic()
+  pipe = bridges.analyze_by(List.filled(n, Edge(1, 2, 3)), is_lower, is_lower)
+  check(pipe.bridges() == [1], "a million ties")
+  report("a million ties, by the user's comparisons", start)
+}
+
 fn main() {
   check_shapes()
   check_small_pieces()
@@ -236,4 +253,5 @@ fn main() {
   check_quick_questions()
   check_random_ids()
   check_repeated_edges()
+  check_own_comparisons()
 }
