@@ -97,6 +97,26 @@ test "an id with different ends is refused, whichever listing comes first" {
   expect bridges.analyze([right, left, parallel]) fails DuplicateEdge { id: 1 }
 }
 
+test "a refusal says that the ends differ, since other repeats are allowed" {
+  edges: List<Edge<Text, Int>> = [
+    Edge(1, "A", "B"),
+    Edge(1, "B", "A"),
+    Edge(2, "B", "C"),
+    Edge(2, "C", "B"),
+    Edge(3, "C", "D"),
+    Edge(3, "C", "E"),
+  ]
+
+  expect bridges.analyze(edges) fails DuplicateEdge { id: 3 }
+  _ = bridges.analyze(edges) catch e { expect "{e}" == "the edge 3 is listed with different ends" }
+
+  mains: List<Edge<Text, Text>> = [Edge("Main", "Well", "Inn"), Edge("MAIN", "well", "Farm")]
+  expect analyze_in_any_case(mains) fails DuplicateEdge { id: "Main" }
+  _ = analyze_in_any_case(mains) catch e {
+    expect "{e}" == "the edge Main is listed with different ends"
+  }
+}
+
 fn analyze_listings(listings: [(Int, Int, Int)]) -> Analysis<Int, Int> {
   bridges.analyze(listings.map(((id, a, b)) => Edge(id, a, b)))
 }
