@@ -176,12 +176,14 @@ test "every short list is accepted, or else refused for its lowest id with diffe
     ids = model.distinct_edges(listings).map(edge => edge.0)
     match ids.filter(id => ids.count(other => other == id) > 1).min() {
       none => expect_each_edge_counts_once(listings)
-      some(lowest) => expect refused_id(listings) == lowest
+      some(lowest) => {
+        expect refusal(listings) == (lowest, "the edge {lowest} is listed with different ends")
+      }
     }
   }
 }
 
-fn refused_id(listings: [(Int, Int, Int)]) -> Int? {
-  _ = analyze_listings(listings) catch e { return e.id }
+fn refusal(listings: [(Int, Int, Int)]) -> (Int, Text)? {
+  _ = analyze_listings(listings) catch e { return (e.id, "{e}") }
   none
 }
