@@ -1,7 +1,7 @@
 # Notes
 
 ## Open questions
-- **Should an edge id that's listed again with different ends be skipped too?** The ticket on repeated edges says to skip a listing whose id has come up before. But then 1 A–B, 1 B–C, 2 A–B would have no bridge, and 1 B–C, 1 A–B, 2 A–B would have two, which breaks rule 5. It would also silently drop a pipe if two districts gave different pipes one id. So such a graph still fails with `DuplicateEdge`. Accepting it would take an exception to rule 5, or a way to choose the ends that doesn't go by order.
+None.
 
 ## Rules that must always hold
 1. An edge is called a bridge exactly when deleting it leaves no way between its two ends.

@@ -38,7 +38,7 @@ pub data UnknownNode<NodeId: Owned> { id: NodeId }
 pub data UnknownEdge<EdgeId: Owned> { id: EdgeId }
 
 pub DuplicateEdge<EdgeId: Owned + Shown> is Shown {
-  fn text(self) -> Text { "more than one edge has the id {@id}" }
+  fn text(self) -> Text { "the edge {@id} is listed with different ends" }
 }
 
 pub UnknownNode<NodeId: Owned + Shown> is Shown {

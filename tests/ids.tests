@@ -120,7 +120,7 @@ test "an id can't be used for different ends, and the lowest such id is reported
   edges = [Edge(9, 0, 1), Edge(9, 1, 2), Edge(4, 2, 3), Edge(4, 2, 3), Edge(1, 3, 4)]
   expect bridges.analyze(edges) fails DuplicateEdge { id: 9 }
   expect bridges.analyze(edges[..] + [Edge(4, 2, 4)]) fails DuplicateEdge { id: 4 }
-  expect "{DuplicateEdge { id: 4 }}" == "more than one edge has the id 4"
+  expect "{DuplicateEdge { id: 4 }}" == "the edge 4 is listed with different ends"
 }
 
 test "a question about an id that isn't in the graph fails" {
