@@ -20,6 +20,7 @@ None.
 
 ## Other rules
 - The order of pieces, of the nodes in a piece or a component, and of the nodes that a loss cuts off isn't promised beyond rule 5. They aren't sorted, since that would cost more than rules 6 and 8 allow.
+- Rules 1 to 10 are for comparisons that are consistent on my ids. One that isn't may pass rule 11's check in one order of the input, and be refused in another.
 - In `numbered`, an edge's place in the list is its id. So rule 5 doesn't cover moving it, which renames it and can change the order of blocks, pieces, the nodes that a loss cuts off, and edges that tie in a ranking.
 - Listings with the same id and the same ends, either way round, are one edge. Ids and ends are both matched by the user's comparisons. If several ids are each listed with different ends, the lowest is reported, as it was first spelled.
 - A study's unknown node has no spelling in the analysis. If it's given in several, the first is reported, looking in `sources` before `demands`. A node with a negative amount is reported as the analysis spells it.

@@ -32,14 +32,14 @@ demo/main.stet is a longer example, which reports who loses water when a pipe bu
 | Call | Use it when |
 |-|-|
 | `analyze(edges, nodes = [])` | Your ids can be compared with `<`: integers, text, tuples, or a record that `is Ordered`. |
-| `analyze_by(edges, node_before, edge_before, nodes = [])` | You have your own comparisons. Each is a named function that says whether one id comes strictly before another. Two ids are the same if neither does, and answers use the one that was given first, looking in `nodes` before `edges`, and at an edge's `a` before its `b`. |
+| `analyze_by(edges, node_before, edge_before, nodes = [])` | You have your own comparisons. Each is a named function that says whether one id comes strictly before another. Two ids are the same if neither does, and answers use the one that was given first, looking in `nodes` before `edges`, and at an edge's `a` before its `b`. A comparison that's caught contradicting itself is [refused with a panic](#whats-checked-at-run-time). |
 
 The graph's nodes are the ends of its edges and any others in `nodes`, where repeats do no harm. Both calls sort the ids to number them, and the rest takes linear time. Reordering the input changes no answer, nor the order within one, apart from which spelling stands for ids that your comparison ties.
 
 An edge may be listed more than once, as when you join several districts' lists, or list each room's corridors.
 - Listings with the same id and the same ends are one edge. It may come up any number of times, anywhere in the list and from either end, and so may a self-loop. Your comparisons match both the ids and the ends, and answers use the spellings that were given first.
 - Edges with different ids are different edges, even between the same two nodes.
-- If one id is listed with *different* ends, both calls fail with `DuplicateEdge` and the lowest such `id`. Skipping the later listing could drop a real edge, and would let the order of your list change the answers.
+- If one id is listed with *different* ends, both calls fail with `DuplicateEdge` and the lowest such `id`, as in "the edge 3 is listed with different ends". Skipping the later listing could drop a real edge, and would let the order of your list change the answers.
 
 If your nodes and edges are already numbered from 0, `import graphs/bridges/numbered { Ends }` and skip the sort. `numbered.analyze(2, [Ends { a: 0, b: 1 }])` takes the number of nodes and the edges, and answers the same questions by number. An edge's number is its index, so each place in the list is its own edge. A number that's out of range is a panic.
 
@@ -131,8 +131,10 @@ An analysis from `numbered` has `study` too, with the same methods and its own `
 - Of ids that your comparison ties, answers use the one that was given first.
 - Both calls fail exactly when an edge id is listed with different ends, and report the lowest such id. A question fails exactly when its id isn't in the graph.
 - Making a study also fails if a source or a demand names an unknown node. That comes before its other failures, and reports the lowest such id, as it was first given.
-- Every call finishes and never panics, given enough memory, unless your comparison hangs or panics.
+- Every call finishes and never panics, given enough memory, unless your comparison hangs or panics. So a consistent comparison is never refused.
 - With `analyze`, reordering the nodes, the edges or an edge's ends changes no bridge, cut node or block, and nor does listing an edge again. No edge is twice among the bridges or in a block.
+
+**For `analyze_by` with `Int` ids and any comparisons at all,** the pairs that are listed under [What's checked at run time](#whats-checked-at-run-time) are checked on every call. It's proved that the check leaves none of them out, and that it has passed before you get an analysis or a `DuplicateEdge`. So you get no analysis if one node ties with every id, as NaN does, and some edge's ends don't tie.
 
 Other types of ids, such as text, run the same code but are only tested. If a claim of your own relies on one of these rules, Stet proves it again for your types, which can take minutes and may not succeed.
 
@@ -141,15 +143,29 @@ A file that says `must not panic` can't call this package, even by number, since
 ## What's only tested
 
 - That reordering the input or repeating an edge changes nothing else, such as the order of blocks, of pieces or of the nodes that a loss cuts off, and changes only spellings with `analyze_by`.
-- The running times. test/large.stet runs paths, stars and other awkward shapes of a million nodes, and asks millions of questions about them, by number and by id. test/large_study.stet does the same for studies, by id. Each fails if a part takes 30 s, so it catches a step that's quadratic on those shapes, but not a small slowdown. A random graph of a million nodes and two million edges takes about 1 s by number, and 3 to 4 s with text ids. Analyzing a path of a million nodes, studying it and ranking every loss takes under 1 s. So does analyzing that path listed from both ends, or one edge listed a million times.
-- Ids of other types, such as text and records.
+- The running times. test/large.stet runs paths, stars and other awkward shapes of a million nodes, and asks millions of questions about them, by number and by id. test/large_study.stet does the same for studies, by id. Each fails if a part takes 30 s, so it catches a step that's quadratic on those shapes, but not a small slowdown. A random graph of a million nodes and two million edges takes about 1 s by number, and 3 to 4 s with text ids. Analyzing a path of a million nodes, studying it and ranking every loss takes under 1 s. So does analyzing that path listed from both ends, or one edge listed a million times, or that path shuffled and with your own comparisons.
+- Ids of other types, such as text, floats and records.
+- The words of each failure, and of the refusal of a comparison.
 
 As a check on the definitions, the answers are also compared with a model that deletes and searches, on every simple graph of up to 6 nodes, and on generated graphs with parallel edges and self-loops. So are a study's, on such generated graphs, and with every choice of sources on every simple graph of up to 5 nodes.
 
 ## What's checked at run time
 
-- A number that's out of range for `numbered` is a panic.
-- Your comparison is trusted to be a consistent order. One that puts the first id before itself, as `<=` would, is caught with a panic. Any other mistake in it isn't caught, and can give wrong answers, such as no bridges in a graph that has some. These are easy to make:
-  - `<` on floats, if one is NaN. NaN ties with every id, so it can merge all your nodes. Reject it first.
-  - Treating ids as the same when they're close together. Round them to a grid, and compare that.
-  - `a.x < b.x or a.y < b.y`. Write `(a.x, a.y) < (b.x, b.y)`.
+A number that's out of range for `numbered` is a panic.
+
+`analyze_by` checks both of your comparisons, once it has put the ids in order. Asked both ways round, each has to agree with that order on:
+- each id that you gave, and the id that stands for it in answers;
+- each id that you gave, and the next lower and next higher ids in that order;
+- the two ends of each edge, every time that it's listed.
+
+If one doesn't, the call panics with a message that begins "the comparison isn't a consistent order". That comes before any `DuplicateEdge`. The check takes at most six comparisons for each id that you gave, and two more for each edge. `analyze` and `numbered` don't need it, and don't pay for it.
+
+Finding every mistake would take quadratic time. One that only shows on other pairs is missed, and can give wrong answers, such as no bridges in a graph that has some. Whether it's caught can depend on the order of your input. Ids that you name later, in a question or a study, aren't checked.
+
+| Mistake | What's caught | What can be missed | What to do |
+|-|-|-|-|
+| `<=` | Any graph that has such an id. | Nothing. | Use `<`. |
+| `a.x < b.x or a.y < b.y` | Any graph whose ids it's inconsistent on. | Nothing. | Write `(a.x, a.y) < (b.x, b.y)`. |
+| `<` on floats, if one is NaN, which ties with every id | A NaN node, if any edge joins two different numbers. | Otherwise NaN can merge all the ids. NaN–1, NaN–2 becomes one node. A NaN edge id can make all the edges one, or cause a false `DuplicateEdge`. | Reject NaN first. |
+| Treating ids as the same when they're close together | An id that's close to two of the ids that answers would use. | If ids within 1 are the same, 0, 0.8 and 1.6 become one node when 0.8 is given first. | Round them to a grid, and compare that. |
+| An order that goes round in a circle, as rock, paper, scissors does | An edge whose ends go against the sorted order. | A circle that no edge closes. | Choose where it starts. |
