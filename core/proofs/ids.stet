@@ -144,17 +144,6 @@ proof fn orders_pass<NodeId: Copy + Owned, EdgeId: Copy + Owned>(
   require is_numbering(edge_ids(edges), edge_ranks, edge_numbers)
   require is_numbering(node_ids(edges, nodes), node_ranks, node_numbers)
   claim all_belong(edges, edge_ranks, edge_numbers, nodes, node_ranks, node_numbers)
-
-  given = node_ids(edges, nodes)
-  numbering.ids_belong(edge_ranks, edge_ids(edges), edge_numbers)
-  numbering.ids_belong(node_ranks, given, node_numbers)
-  prove every x, one in given {
-    every y, two in given {
-      node_ranks.before(one, two) == (node_numbers[x] < node_numbers[y])
-    }
-  } by {
-    numbering.numbers_compare(node_ranks, given, x, y, node_numbers[x], node_numbers[y])
-  }
 }
 
 // Merging keeps each listing's numbers, so what was checked of them is true of the graph.

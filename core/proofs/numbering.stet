@@ -149,10 +149,3 @@ pub proof fn only_numbers<Id: Copy + Owned>(ranks: Numbering<Id>, given: [Id], n
     }
   }
 }
-
-// Each id is between the neighbors of its number.
-pub proof fn ids_belong<Id: Copy + Owned>(ranks: Numbering<Id>, given: [Id], numbers: [Size]) {
-  require is_order(given, ranks.before) and ranks.is_of(given)
-  require numbers.size == given.size and every i, id in given { ranks.is_number_of(numbers[i], id) }
-  claim every i, id in given { ranks.belongs_at(numbers[i], id) }
-}
