@@ -112,6 +112,17 @@ test "nearby ids may count as the same, where that's consistent" {
   expect analysis.bridges() == [1, 2, 3] and analysis.cut_nodes() == [0.0]
 }
 
+test "an id that's near two of those that answers would use is refused" {
+  edges = [Edge(1, 0.0, 10.0), Edge(2, 0.8, 20.0), Edge(3, 1.6, 30.0)]
+  expect unless_refused(edges, is_far_below, is_less) is none
+}
+
+fn loses_to(a: Int, b: Int) -> Bool { (a + 1) % 3 == b }
+
+test "an order that goes round in a circle is refused if the edges do too" {
+  expect unless_refused([Edge(1, 0, 1), Edge(2, 1, 2), Edge(3, 2, 0)], loses_to, is_less) is none
+}
+
 // Any comparison of a few ids is just a list of the pairs that it's true of.
 fn is_listed(a: Int, b: Int, pairs: List<(Int, Int)>) -> Bool { pairs.has((a, b)) }
 
