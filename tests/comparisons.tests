@@ -195,3 +195,26 @@ test "any comparison of edges agrees with the answer, or is inconsistent and ref
     for id in ids { expect not places(id, order, pairs).is_empty() }
   }
 }
+
+// Returns the pairs of hours on a clock where the second is less than half a turn after the first.
+fn clockwise(hours: Size) -> List<(Int, Int)> {
+  var pairs = List<(Int, Int)>()
+  for hour in 0..hours {
+    for gap in 1..(hours + 1) / 2 { pairs.push((hour, (hour + gap) % hours)) }
+  }
+
+  pairs
+}
+
+test "an order that wraps around is refused exactly when it's inconsistent" (seed: u64) {
+  var rng = random.new(seed)
+  for hours in 3..13 {
+    pairs = clockwise(hours)
+    ids = List<Int>.filled_by(rng.below(7), _ => rng.below(hours))
+    loops = ids.map(id => Edge(id, 0, 0))
+    as_nodes = unless_refused(List<Edge<Int, Int>>(), is_listed(_, _, pairs), is_less, nodes: ids)
+    as_edges = unless_refused(loops, is_less, is_listed(_, _, pairs))
+    expect (as_nodes is not none) == is_consistent(pairs, ids)
+    expect (as_edges is not none) == is_consistent(pairs, ids)
+  }
+}
