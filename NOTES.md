@@ -1,7 +1,7 @@
 # Notes
 
 ## Open questions
-None.
+- **Should one id that the sort puts in two places always be refused?** Rule 11 checks an id each time that it's given, at the place that the sort gave it that time. If ids above the lowest go round in a circle, two copies of one id can each agree with the ids around them, and so become two nodes or two edges. Ids have no equality but the comparison. A binary search for each id would catch this, but would add n log n time, against rule 13. So it's left, and README.md lists it among what can be missed.
 
 ## Rules that must always hold
 1. An edge is called a bridge exactly when deleting it leaves no way between its two ends.
@@ -14,7 +14,7 @@ None.
 8. Once ids are found, making a study takes linear time, however many sources I have. A loss's count and total take constant time. Listing who it cuts off, or what a node depends on, takes time in proportion to the list.
 9. Ranking every loss never takes quadratic time, whatever my graph's shape.
 10. A pipe that I list twice is still one pipe. Its copy never hides a bridge, and no block, ranking or other list has it twice.
-11. Once my graph's node ids and edge ids are in order, my comparisons, asked both ways round, must agree with that order on these pairs: each id that I gave and the one that stands for it, each id that I gave and the next lower and next higher ones, and the two ends of each listing. If they don't, I get a refusal, and never an answer or a `DuplicateEdge`.
+11. Once my graph's node ids and edge ids are in order, my comparisons, asked both ways round, must agree with that order on these pairs: each id that I gave and the one that stands for it, each id that I gave and the next lower, next higher and lowest ones, and the two ends of each listing. If they don't, I get a refusal, and never an answer or a `DuplicateEdge`.
 12. A comparison that's consistent on my graph's ids is never refused.
 13. Checking my comparisons adds only linear time, and none to `analyze` or `numbered`.
 

@@ -156,9 +156,10 @@ A number that's out of range for `numbered` is a panic.
 `analyze_by` checks both of your comparisons, once it has put the ids in order. Asked both ways round, each has to agree with that order on:
 - each id that you gave, and the id that stands for it in answers;
 - each id that you gave, and the next lower and next higher ids in that order;
+- each id that you gave, and the lowest id in that order;
 - the two ends of each edge, every time that it's listed.
 
-If one doesn't, the call panics with a message that begins "the comparison isn't a consistent order". That comes before any `DuplicateEdge`. The check takes at most six comparisons for each id that you gave, and two more for each edge. `analyze` and `numbered` don't need it, and don't pay for it.
+If one doesn't, the call panics with a message that begins "the comparison isn't a consistent order". That comes before any `DuplicateEdge`. The check takes at most eight comparisons for each id that you gave, and two more for each edge. `analyze` and `numbered` don't need it, and don't pay for it.
 
 Finding every mistake would take quadratic time. One that only shows on other pairs is missed, and can give wrong answers, such as no bridges in a graph that has some. Whether it's caught can depend on the order of your input. Ids that you name later, in a question or a study, aren't checked.
 
@@ -168,4 +169,4 @@ Finding every mistake would take quadratic time. One that only shows on other pa
 | `a.x < b.x or a.y < b.y` | Any graph whose ids it's inconsistent on. | Nothing. | Write `(a.x, a.y) < (b.x, b.y)`. |
 | `<` on floats, if one is NaN, which ties with every id | A NaN node, if any edge joins two different numbers. | Otherwise NaN can merge all the ids. NaN–1, NaN–2 becomes one node. A NaN edge id can make all the edges one, or cause a false `DuplicateEdge`. | Reject NaN first. |
 | Treating ids as the same when they're close together | An id that's close to two of the ids that answers would use. | If ids within 1 are the same, 0, 0.8 and 1.6 become one node when 0.8 is given first. | Round them to a grid, and compare that. |
-| An order that goes round in a circle, as rock, paper, scissors does | An edge whose ends go against the sorted order. | A circle that no edge closes. | Choose where it starts. |
+| An order that goes round in a circle | Any graph whose ids it's inconsistent on, if they're all on one dial, like hours or headings, and each comes before those that are less than half a turn on. | Other circles, such as rock, paper and scissors with a fourth id that's below all three. One id can then become two nodes, or two edges. | Choose where it starts. |

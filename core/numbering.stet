@@ -63,7 +63,7 @@ pub fn number<Id: Copy + Owned>(
 }
 
 // Refuses a comparison that doesn't tie an id with the one that has its number, or doesn't put it
-// between that one's neighbors. Trying it against all the others would take quadratic time.
+// between that one's neighbors and after the lowest. Trying all the ids would take quadratic time.
 pub fn Numbering.check_place(self, id: Id, number: Size) {
   require number < @ids.size
   claim @belongs_at(number, id)
@@ -72,6 +72,9 @@ pub fn Numbering.check_place(self, id: Id, number: Size) {
   @check_pair(id, number, @ids[number], number)
   if number > 0 { @check_pair(id, number, @ids[number - 1], number - 1) }
   if number + 1 < @ids.size { @check_pair(id, number, @ids[number + 1], number + 1) }
+
+  // An order that wraps around can rise at every step, and still come back to where it began.
+  if number > 1 { @check_pair(id, number, @ids[0], 0) }
 }
 
 // Refuses a comparison that doesn't order two ids as their numbers are, asked both ways round.
@@ -135,9 +138,11 @@ pub spec fn Numbering.is_number_of(self, number: Int, id: Id) -> Bool {
   0 <= number < @ids.size and is_same(@ids[number], id, @before)
 }
 
-// Whether an id is the same as the one with this number, and is strictly between its neighbors.
+// Whether an id is the same as the one with this number, is strictly between its neighbors, and is
+// strictly after the lowest, unless that's its own.
 pub spec fn Numbering.belongs_at(self, number: Int, id: Id) -> Bool {
   @is_number_of(number, id)
+    and (number == 0 or (@before(@ids[0], id) and not @before(id, @ids[0])))
     and (number == 0 or (@before(@ids[number - 1], id) and not @before(id, @ids[number - 1])))
     and (number == @ids.size - 1
       or (@before(id, @ids[number + 1]) and not @before(@ids[number + 1], id)))
