@@ -138,7 +138,7 @@ An analysis from `numbered` has `study` too, with the same methods and its own `
 
 Other types of ids, such as text, run the same code but are only tested. If a claim of your own relies on one of these rules, Stet proves it again for your types, which can take minutes and may not succeed.
 
-A file that says `must not panic` can't call this package, even by number, since that line doesn't use these proofs. Write `claim never panics` on your function, or `must only panic explicitly`.
+A file that says `must not panic` can't call this package, even by number, since that line doesn't use these proofs. Write `claim never panics` on your function, or `must only panic explicitly`. With `analyze_by`, that claim needs your comparisons to be consistent on every id that your function can pass, since a refusal is a panic. So it's false of one that takes any floats and compares them by `<`, though `must only panic explicitly` still holds.
 
 ## What's only tested
 

@@ -93,8 +93,8 @@ fn is_less<Id: Ordered>(a: Id, b: Id) -> Bool { a < b }
 // strictly before its second, and has to be a consistent order, as for a sort. Two ids are the same
 // if neither comes first, and answers then use whichever of them was given first.
 //
-// It's a panic if a comparison contradicts the sorted order, on an id and those next to it or on an
-// edge's two ends. That doesn't catch every mistake, and README.md says which can get through.
+// It's a panic if a comparison is caught contradicting the sorted order. Only some pairs of ids are
+// tried, so README.md says which they are, and which mistakes can get through.
 pub fn analyze_by<NodeId: Copy + Owned, EdgeId: Copy + Owned>(
   edges: [Edge<NodeId, EdgeId>],
   take node_before: Before<NodeId>,
