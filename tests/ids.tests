@@ -150,3 +150,24 @@ test "the user's comparison decides which ids are the same, and how they're orde
   expect analysis.cut_nodes() == ["Oslo"] and analysis.is_cut_node("oslo")
   expect analysis.bridges() == [Cable { number: 2 }, Cable { number: 1 }]
 }
+
+fn is_greater(a: Int, b: Int) -> Bool { a > b }
+
+test "with ids compared by >, every list goes from the greatest down" {
+  edges = [Edge(1, 1, 2), Edge(2, 2, 3), Edge(3, 3, 4), Edge(4, 4, 2), Edge(5, 7, 8)]
+  analysis = bridges.analyze_by(edges, is_greater, is_greater, nodes: [5])
+  expect analysis.bridges() == [5, 1] and analysis.cut_nodes() == [2]
+  expect analysis.components().map(nodes => nodes.sorted()) == [[7, 8], [5], [1, 2, 3, 4]]
+  expect analysis.blocks() == [
+    Block { nodes: [8, 7], edges: [5] },
+    Block { nodes: [5], edges: [] },
+    Block { nodes: [4, 3, 2], edges: [4, 3, 2] },
+    Block { nodes: [2, 1], edges: [1] },
+  ]
+}
+
+test "which id with different ends is the lowest depends on the comparison" {
+  edges = [Edge(4, 1, 2), Edge(4, 1, 3), Edge(9, 5, 5), Edge(9, 5, 6)]
+  expect bridges.analyze(edges) fails DuplicateEdge { id: 4 }
+  expect bridges.analyze_by(edges, is_greater, is_greater) fails DuplicateEdge { id: 9 }
+}

@@ -107,6 +107,13 @@ test "a negative amount is refused at its lowest node, even after a total that's
   ) fails NegativeDemand { id: 2 }
 }
 
+test "a negative amount's failure names the lowest such node in words" {
+  analysis = numbered.analyze(3, [])
+  demands = [Demand(2, -1), Demand(1, -2)]
+  expect analysis.study([], demands) fails NegativeDemand { id: 1 }
+  _ = analysis.study([], demands) catch e { expect "{e}" == "the node 1 has a negative demand" }
+}
+
 test "the amounts may add up to the largest Int, and no more" {
   analysis = numbered.analyze(2, [])
   most = Int.max_value()

@@ -141,3 +141,25 @@ test "an empty graph has an empty study" {
   expect study.unsupplied() == Unsupplied { nodes: List<Int>(), demand: 0 }
   expect study.worst_edges().is_empty() and study.worst_nodes().is_empty()
 }
+
+test "the least and the greatest Int are ids like any other" {
+  (least, most) = (Int.min_value(), Int.max_value())
+  analysis = bridges.analyze([Edge(most, least, 0), Edge(least, 0, most)])
+  expect analysis.bridges() == [least, most] and analysis.cut_nodes() == [0]
+
+  study = analysis.study([most], [Demand(least, 3)])
+  expect entries(study.worst_edges()) == [(least, 3, 2), (most, 3, 1)]
+  expect study.dependencies(least) == Dependencies { edges: [most, least], nodes: [0, most] }
+}
+
+test "a source with no neighbors cuts off only itself, and isn't ranked" {
+  analysis = bridges.analyze<Text, Int>([Edge(1, "A", "A"), Edge(2, "B", "C")], nodes: ["D"])
+  study = analysis.study(["A", "D"], [Demand("A", 4), Demand("C", 2)])
+  expect study.unsupplied() == Unsupplied { nodes: ["B", "C"], demand: 2 }
+  expect study.cut_off_by_node("A") == ["A"]
+  expect study.impact_of_node("A") == Impact { demand: 4, node_count: 1 }
+  expect study.cut_off_by_node("D") == ["D"]
+  expect study.impact_of_node("D") == Impact { demand: 0, node_count: 1 }
+  expect study.cut_off_by_edge(1).is_empty() and study.impact_of_edge(1) == nobody
+  expect study.worst_edges().is_empty() and study.worst_nodes().is_empty()
+}
