@@ -7,14 +7,14 @@
 
 pub module
 
-part core/id_rules, core/proofs/ids, core/proofs/order, study/by_id
+part core/id_rules, core/input, core/proofs/ids, core/proofs/order, study/by_id
 
 import ./core/amounts
 import ./core/answers
 import ./core/blocks
 import ./core/flips
 import ./core/graph { Graph }
-import ./core/listings
+import ./core/listings { Listings }
 import ./core/numbering { Before, Numbering, is_first, is_order, is_same }
 import ./core/reach
 import ./numbered
@@ -84,7 +84,12 @@ pub fn analyze<NodeId: Key + Ordered + Copy + Owned, EdgeId: Key + Ordered + Cop
   claim terminates
 
   // `<` is always a consistent order of a Key, so it isn't worth the time to check.
-  number_and_analyze(edges, is_less, is_less, nodes, checks_order: false)
+  input = number_input(edges, nodes, is_less, is_less)
+  spec given = input
+  proof conflicts_agree(given)
+  analysis = input.analyze()
+  proof merge_agrees(given, analysis.graph().edges)
+  analysis
 }
 
 fn is_less<Id: Ordered>(a: Id, b: Id) -> Bool { a < b }
@@ -111,105 +116,24 @@ pub fn analyze_by<NodeId: Copy + Owned, EdgeId: Copy + Owned>(
   claim if orders_edges and fails { has_repeat(edges, edge_before) }
   claim if orders_both and succeeds { result.is_of(edges, nodes) }
   claim if succeeds { result.agrees_with_comparisons(edges, nodes) }
-  claim if fails { check_comparisons returned _ }
+  claim if fails { Input.check_comparisons returned _ }
   claim if succeeds { identical(result.nodes.before, node_before) }
   claim if succeeds { identical(result.edges.before, edge_before) }
   claim if orders_both { numbering.refuse_order never called }
   claim never panics except [numbering.refuse_order]
   claim terminates
 
-  number_and_analyze(edges, node_before, edge_before, nodes, checks_order: true)
-}
+  input = number_input(edges, nodes, node_before, edge_before)
+  spec given = input
+  proof if orders_both { orders_pass(given) }
+  input.check_comparisons()
 
-fn number_and_analyze<NodeId: Copy + Owned, EdgeId: Copy + Owned>(
-  edges: [Edge<NodeId, EdgeId>],
-  take node_before: Before<NodeId>,
-  take edge_before: Before<EdgeId>,
-  nodes: [NodeId],
-  checks_order: Bool,
-) -> Analysis<NodeId, EdgeId> fails DuplicateEdge<EdgeId> {
-  spec orders_edges = is_order(edge_ids(edges), old edge_before)
-  spec orders_both = orders_edges and is_order(node_ids(edges, nodes), old node_before)
-  claim if orders_both { fails == has_conflict(edges, node_before, edge_before) }
-  claim if orders_both and fails DuplicateEdge { id } {
-    is_lowest_conflict(id, edges, node_before, edge_before)
-  }
-
-  claim if orders_edges and fails { has_repeat(edges, edge_before) }
-  claim if orders_both and succeeds { result.is_of(edges, nodes) }
-  claim if checks_order and succeeds { result.agrees_with_comparisons(edges, nodes) }
-  claim if checks_order and fails { check_comparisons returned _ }
-  claim if succeeds { identical(result.nodes.before, node_before) }
-  claim if succeeds { identical(result.edges.before, edge_before) }
-  claim if orders_both { numbering.refuse_order never called }
-  claim never panics except [numbering.refuse_order]
-  claim terminates
-
-  (edge_numbering, edge_numbers) = numbering.number(edges.map(edge => edge.id), edge_before)
-  var mentions = copy nodes
-  for done, edge in edges {
-    invariant identical(mentions, node_ids(edges[..done], nodes))
-
-    mentions.push(edge.a)
-    mentions.push(edge.b)
-  }
-
-  (node_numbering, node_numbers) = numbering.number(mentions, node_before)
-  if checks_order {
-    proof if orders_both {
-      orders_pass(edges, edge_numbering, edge_numbers, nodes, node_numbering, node_numbers)
-    }
-
-    check_comparisons(edges, edge_numbering, edge_numbers, nodes, node_numbering, node_numbers)
-  }
-
-  proof if orders_edges { repeats_agree(edges, edge_numbering, edge_numbers) }
-  proof if orders_both {
-    conflicts_agree(edges, edge_numbering, edge_numbers, nodes, node_numbering, node_numbers)
-  }
-
-  end_numbers = node_numbers[nodes.size..]
-  ends = listings.merge(edge_numbering.ids.size, edge_numbers, end_numbers) catch conflict {
-    fail DuplicateEdge { id: edge_numbering.ids[conflict.edge] }
-  }
-
-  proof if orders_both {
-    merge_agrees(edges, edge_numbering, edge_numbers, nodes, node_numbering, node_numbers, ends)
-  }
-
-  proof if checks_order {
-    checks_hold(edges, edge_numbering, edge_numbers, nodes, node_numbering, node_numbers, ends)
-  }
-
-  by_number = numbered.analyze(node_numbering.ids.size, ends)
-  Analysis { nodes: node_numbering, edges: edge_numbering, by_number }
-}
-
-// Refuses a comparison that contradicts the numbers that sorting by it gave to the ids.
-fn check_comparisons<NodeId: Copy + Owned, EdgeId: Copy + Owned>(
-  edges: [Edge<NodeId, EdgeId>],
-  edge_ranks: Numbering<EdgeId>,
-  edge_numbers: [Size],
-  nodes: [NodeId],
-  node_ranks: Numbering<NodeId>,
-  node_numbers: [Size],
-) {
-  require edge_numbers.size == edges.size and node_numbers.size == nodes.size + 2 * edges.size
-  require every number in edge_numbers { number < edge_ranks.ids.size }
-  require every number in node_numbers { number < node_ranks.ids.size }
-  claim all_belong(edges, edge_ranks, edge_numbers, nodes, node_ranks, node_numbers)
-  claim if all_belong(edges, edge_ranks, edge_numbers, nodes, node_ranks, node_numbers) {
-    numbering.refuse_order never called
-  }
-
-  for i, node in nodes { node_ranks.check_place(node, node_numbers[i]) }
-  for i, edge in edges {
-    (a, b) = (node_numbers[nodes.size + 2 * i], node_numbers[nodes.size + 2 * i + 1])
-    edge_ranks.check_place(edge.id, edge_numbers[i])
-    node_ranks.check_place(edge.a, a)
-    node_ranks.check_place(edge.b, b)
-    node_ranks.check_pair(edge.a, a, edge.b, b)
-  }
+  proof if orders_edges { repeats_agree(given) }
+  proof if orders_both { conflicts_agree(given) }
+  analysis = input.analyze()
+  proof if orders_both { merge_agrees(given, analysis.graph().edges) }
+  proof checks_hold(given, analysis.graph().edges)
+  analysis
 }
 
 // Returns the edges whose loss would leave no way between their ends, in ascending order.

@@ -65,6 +65,8 @@ pub fn ask_about_node(edges: [Edge<Int, Int>], nodes: [Int], id: Int) -> Bool {
     == (ids_keep_their_ends(edges)
       and (nodes.has(id) or any edge in edges { edge.a == id or edge.b == id }))
 
+  prove bridges.node_ids(edges, nodes).has(id)
+    == (nodes.has(id) or any edge in edges { edge.a == id or edge.b == id })
   bridges.analyze(edges, nodes).is_cut_node(id)
 }
 

@@ -10,155 +10,144 @@ spec fn is_numbering<Id: Copy + Owned>(given: [Id], ranks: Numbering<Id>, number
     and every i, id in given { ranks.is_number_of(numbers[i], id) }
 }
 
-// Two listings have the same id just when they have the same number, and every number has one.
-proof fn repeats_agree<NodeId: Copy + Owned, EdgeId: Copy + Owned>(
-  edges: [Edge<NodeId, EdgeId>],
-  ranks: Numbering<EdgeId>,
-  numbers: [Size],
-) {
-  require is_numbering(edge_ids(edges), ranks, numbers)
-  claim listings.lists_all(ranks.ids.size, numbers)
-  claim every i, edge in edges {
-    every j, other in edges {
-      is_same(edge.id, other.id, ranks.before) == (numbers[i] == numbers[j])
+// Whether the comparison of edge ids is consistent, and each of them has its own number.
+spec fn Input.has_right_edge_numbers(self) -> Bool {
+  is_numbering(edge_ids(@edges), @edge_numbering, @edge_numbers)
+}
+
+spec fn Input.has_right_node_numbers(self) -> Bool {
+  is_numbering(node_ids(@edges, @nodes), @node_numbering, @node_numbers)
+}
+
+spec fn Input.has_right_numbers(self) -> Bool {
+  @has_right_edge_numbers() and @has_right_node_numbers()
+}
+
+// Whether each id belongs at its number, and each listing's ends compare as their numbers do.
+spec fn Input.passes_checks(self) -> Bool {
+  (every i in 0..@nodes.size { @node_passes(i) })
+    and every i in 0..@edges.size { @listing_passes(i) }
+}
+
+spec fn Input.node_passes(self, i: Int) -> Bool {
+  0 <= i < @nodes.size and @node_numbering.belongs_at(@node_numbers[i], @nodes[i])
+}
+
+spec fn Input.listing_passes(self, i: Int) -> Bool {
+  0 <= i < @edges.size
+    and @edge_numbering.belongs_at(@edge_numbers[i], @edges[i].id)
+    and ends_belong_at(@listings().at(i).a, @listings().at(i).b, @edges[i], @node_numbering)
+}
+
+// Whether the listings have no conflict, and these are the ends that merging them gives.
+spec fn Input.merges_into(self, merged: [numbered.Ends]) -> Bool {
+  merged.size == @edge_numbering.ids.size
+    and @listings().are_first_ends(merged, 0)
+    and not @listings().has_conflict()
+}
+
+// Two listings have the same id just when they have the same number.
+proof fn repeats_agree<NodeId: Copy + Owned, EdgeId: Copy + Owned>(input: Input<NodeId, EdgeId>) {
+  require input.has_right_edge_numbers()
+  claim every i, one in input.edges {
+    every j, two in input.edges {
+      is_same(one.id, two.id, input.edge_numbering.before)
+        == (input.edge_numbers[i] == input.edge_numbers[j])
     }
   }
 }
 
 // Two listings have the same ends just when their ends have the same numbers.
 proof fn ends_agree<NodeId: Copy + Owned, EdgeId: Copy + Owned>(
-  edges: [Edge<NodeId, EdgeId>],
-  nodes: [NodeId],
-  ranks: Numbering<NodeId>,
-  numbers: [Size],
+  input: Input<NodeId, EdgeId>,
   i: Int,
   j: Int,
 ) {
-  require is_numbering(node_ids(edges, nodes), ranks, numbers)
-  require 0 <= i < edges.size and 0 <= j < edges.size
+  require input.has_right_node_numbers()
+  require 0 <= i < input.edges.size and 0 <= j < input.edges.size
 
-  spec ends = numbers[nodes.size..]
-  claim have_same_ends(edges[i], edges[j], ranks.before)
-    == listings.joins(ends, j, ends[2 * i], ends[2 * i + 1])
+  spec listings = input.listings()
+  claim have_same_ends(input.edges[i], input.edges[j], input.node_numbering.before)
+    == listings.at(j).joins(listings.at(i).a, listings.at(i).b)
 
-  given = node_ids(edges, nodes)
+  given = node_ids(input.edges, input.nodes)
+  numbers = input.node_numbers
   prove every x, one in given {
-    every y, two in given { ranks.before(one, two) == (numbers[x] < numbers[y]) }
+    every y, two in given {
+      input.node_numbering.before(one, two) == (numbers[x] < numbers[y])
+    }
   } by {
-    numbering.numbers_compare(ranks, given, x, y, numbers[x], numbers[y])
+    numbering.numbers_compare(input.node_numbering, given, x, y, numbers[x], numbers[y])
   }
 }
 
 // So the same listings conflict by id as by number, and the lowest number has the lowest id.
-proof fn conflicts_agree<NodeId: Copy + Owned, EdgeId: Copy + Owned>(
-  edges: [Edge<NodeId, EdgeId>],
-  edge_ranks: Numbering<EdgeId>,
-  edge_numbers: [Size],
-  nodes: [NodeId],
-  node_ranks: Numbering<NodeId>,
-  node_numbers: [Size],
-) {
-  require is_numbering(edge_ids(edges), edge_ranks, edge_numbers)
-  require is_numbering(node_ids(edges, nodes), node_ranks, node_numbers)
+proof fn conflicts_agree<NodeId: Copy + Owned, EdgeId: Copy + Owned>(input: Input<NodeId, EdgeId>) {
+  require input.has_right_numbers()
 
-  spec ends = node_numbers[nodes.size..]
-  claim has_conflict(edges, node_ranks.before, edge_ranks.before)
-    == listings.has_conflict(edge_numbers, ends)
-  claim every number, id in edge_ranks.ids {
-    if listings.is_lowest_conflict(number, edge_numbers, ends) {
-      is_lowest_conflict(id, edges, node_ranks.before, edge_ranks.before)
+  spec edges = input.edges
+  spec listings = input.listings()
+  spec node_before = input.node_numbering.before
+  spec edge_before = input.edge_numbering.before
+  claim has_conflict(edges, node_before, edge_before) == listings.has_conflict()
+  claim every number, id in input.edge_numbering.ids {
+    if listings.is_lowest_conflict(number) {
+      is_lowest_conflict(id, edges, node_before, edge_before)
     }
   }
 
-  repeats_agree(edges, edge_ranks, edge_numbers)
+  repeats_agree(input)
   prove every i, one in edges {
     every j, two in edges {
-      have_same_ends(one, two, node_ranks.before)
-        == listings.joins(ends, j, ends[2 * i], ends[2 * i + 1])
+      have_same_ends(one, two, node_before)
+        == listings.at(j).joins(listings.at(i).a, listings.at(i).b)
     }
   } by {
-    ends_agree(edges, nodes, node_ranks, node_numbers, i, j)
+    ends_agree(input, i, j)
   }
 
   prove every i in 0..edges.size {
-    conflicts(edges, i, node_ranks.before, edge_ranks.before)
-      == listings.conflicts(edge_numbers, ends, i)
+    conflicts(edges, i, node_before, edge_before) == listings.conflicts(i)
   }
 
   prove every i, edge in edges {
-    every number, id in edge_ranks.ids {
-      edge_ranks.before(edge.id, id) == (edge_numbers[i] < number)
+    every number, id in input.edge_numbering.ids {
+      edge_before(edge.id, id) == (input.edge_numbers[i] < number)
     }
   } by {
-    numbering.compares_by_number(edge_ranks, edge_ids(edges), i, edge_numbers[i], number)
+    numbering.compares_by_number(
+      input.edge_numbering,
+      edge_ids(edges),
+      i,
+      input.edge_numbers[i],
+      number,
+    )
   }
 }
 
 // Each merged edge joins the numbers of the ends of all its listings.
 proof fn merge_agrees<NodeId: Copy + Owned, EdgeId: Copy + Owned>(
-  edges: [Edge<NodeId, EdgeId>],
-  edge_ranks: Numbering<EdgeId>,
-  edge_numbers: [Size],
-  nodes: [NodeId],
-  node_ranks: Numbering<NodeId>,
-  node_numbers: [Size],
+  input: Input<NodeId, EdgeId>,
   merged: [numbered.Ends],
 ) {
-  require is_numbering(edge_ids(edges), edge_ranks, edge_numbers)
-  require is_numbering(node_ids(edges, nodes), node_ranks, node_numbers)
-  require merged.size == edge_ranks.ids.size
-  require listings.are_first_ends(merged, edge_numbers, node_numbers[nodes.size..], 0)
-  require not listings.has_conflict(edge_numbers, node_numbers[nodes.size..])
-  claim are_ends_of(merged, edges, node_ranks, edge_ranks)
-}
-
-// Whether each id belongs at its number, and each listing's ends compare as their numbers do.
-spec fn all_belong<NodeId: Copy + Owned, EdgeId: Copy + Owned>(
-  edges: [Edge<NodeId, EdgeId>],
-  edge_ranks: Numbering<EdgeId>,
-  edge_numbers: [Size],
-  nodes: [NodeId],
-  node_ranks: Numbering<NodeId>,
-  node_numbers: [Size],
-) -> Bool {
-  edge_numbers.size == edges.size
-    and node_numbers.size == nodes.size + 2 * edges.size
-    and (every i, node in nodes { node_ranks.belongs_at(node_numbers[i], node) })
-    and every i, edge in edges {
-      at = nodes.size + 2 * i
-      edge_ranks.belongs_at(edge_numbers[i], edge.id)
-        and ends_belong_at(node_numbers[at], node_numbers[at + 1], edge, node_ranks)
-    }
+  require input.has_right_numbers() and input.merges_into(merged)
+  claim are_ends_of(merged, input.edges, input.node_numbering, input.edge_numbering)
 }
 
 // A consistent order agrees with the numbers on every pair of ids, and so on those that are
 // checked.
-proof fn orders_pass<NodeId: Copy + Owned, EdgeId: Copy + Owned>(
-  edges: [Edge<NodeId, EdgeId>],
-  edge_ranks: Numbering<EdgeId>,
-  edge_numbers: [Size],
-  nodes: [NodeId],
-  node_ranks: Numbering<NodeId>,
-  node_numbers: [Size],
-) {
-  require is_numbering(edge_ids(edges), edge_ranks, edge_numbers)
-  require is_numbering(node_ids(edges, nodes), node_ranks, node_numbers)
-  claim all_belong(edges, edge_ranks, edge_numbers, nodes, node_ranks, node_numbers)
+proof fn orders_pass<NodeId: Copy + Owned, EdgeId: Copy + Owned>(input: Input<NodeId, EdgeId>) {
+  require input.has_right_numbers()
+  claim input.passes_checks()
 }
 
 // Merging keeps each listing's numbers, so what was checked of them is true of the graph.
 proof fn checks_hold<NodeId: Copy + Owned, EdgeId: Copy + Owned>(
-  edges: [Edge<NodeId, EdgeId>],
-  edge_ranks: Numbering<EdgeId>,
-  edge_numbers: [Size],
-  nodes: [NodeId],
-  node_ranks: Numbering<NodeId>,
-  node_numbers: [Size],
+  input: Input<NodeId, EdgeId>,
   merged: [numbered.Ends],
 ) {
-  require all_belong(edges, edge_ranks, edge_numbers, nodes, node_ranks, node_numbers)
-  require merged.size == edge_ranks.ids.size
-  require listings.are_first_ends(merged, edge_numbers, node_numbers[nodes.size..], 0)
-  require not listings.has_conflict(edge_numbers, node_numbers[nodes.size..])
-  claim every edge in edges { belongs_among(merged, edge, node_ranks, edge_ranks) }
+  require input.passes_checks() and input.merges_into(merged)
+  claim every edge in input.edges {
+    belongs_among(merged, edge, input.node_numbering, input.edge_numbering)
+  }
 }
