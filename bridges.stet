@@ -155,35 +155,29 @@ pub fn Analysis.cut_nodes(self) -> List<NodeId> {
 }
 
 pub fn Analysis.is_bridge(self, edge: EdgeId) -> Bool fails UnknownEdge<EdgeId> {
-  claim if @edges.can_place(edge) {
-    succeeds == @edges.knows(edge) and every number in 0..@edges.ids.size {
-      if @edges.is_number_of(number, edge) {
-        succeeds and result == reach.is_bridge(@graph(), number)
-      }
-    }
+  claim if @edges.number_of(edge) is some(number) {
+    succeeds and result == reach.is_bridge(@graph(), number)
   }
 
+  claim if @edges.lacks(edge) { fails }
   claim if fails UnknownEdge { id } { identical(id, edge) }
   claim never panics
   claim terminates
 
-  @by_number.is_bridge(@edge_number(edge))
+  @by_number.is_bridge(edge_number(@edges, edge))
 }
 
 pub fn Analysis.is_cut_node(self, node: NodeId) -> Bool fails UnknownNode<NodeId> {
-  claim if @nodes.can_place(node) {
-    succeeds == @nodes.knows(node) and every number in 0..@nodes.ids.size {
-      if @nodes.is_number_of(number, node) {
-        succeeds and result == reach.is_cut_node(@graph(), number)
-      }
-    }
+  claim if @nodes.number_of(node) is some(number) {
+    succeeds and result == reach.is_cut_node(@graph(), number)
   }
 
+  claim if @nodes.lacks(node) { fails }
   claim if fails UnknownNode { id } { identical(id, node) }
   claim never panics
   claim terminates
 
-  @by_number.is_cut_node(@node_number(node))
+  @by_number.is_cut_node(node_number(@nodes, node))
 }
 
 // Returns the nodes of each connected component. The components are in order of their lowest nodes.
@@ -199,38 +193,32 @@ pub fn Analysis.components(self) -> List<List<NodeId>> {
 // one. After a binary search for the id, the time is in proportion to the number of nodes in them.
 pub fn Analysis.pieces_without_edge(self, edge: EdgeId) -> List<List<NodeId>>
     fails UnknownEdge<EdgeId> {
-  claim if @edges.can_place(edge) {
-    succeeds == @edges.knows(edge) and every number in 0..@edges.ids.size {
-      if @edges.is_number_of(number, edge) {
-        succeeds and @names_pieces(result, @by_number.pieces_without_edge(number))
-      }
-    }
+  claim if @edges.number_of(edge) is some(number) {
+    succeeds and @names_pieces(result, @by_number.pieces_without_edge(number))
   }
 
+  claim if @edges.lacks(edge) { fails }
   claim if fails UnknownEdge { id } { identical(id, edge) }
   claim never panics
   claim terminates
 
-  @named(@by_number.pieces_without_edge(@edge_number(edge)))
+  @named(@by_number.pieces_without_edge(edge_number(@edges, edge)))
 }
 
 // Returns what would be left of a node's component without it: several pieces for a cut node, none
 // for a node that's alone, or else one. It costs what `pieces_without_edge` does.
 pub fn Analysis.pieces_without_node(self, node: NodeId) -> List<List<NodeId>>
     fails UnknownNode<NodeId> {
-  claim if @nodes.can_place(node) {
-    succeeds == @nodes.knows(node) and every number in 0..@nodes.ids.size {
-      if @nodes.is_number_of(number, node) {
-        succeeds and @names_pieces(result, @by_number.pieces_without_node(number))
-      }
-    }
+  claim if @nodes.number_of(node) is some(number) {
+    succeeds and @names_pieces(result, @by_number.pieces_without_node(number))
   }
 
+  claim if @nodes.lacks(node) { fails }
   claim if fails UnknownNode { id } { identical(id, node) }
   claim never panics
   claim terminates
 
-  @named(@by_number.pieces_without_node(@node_number(node)))
+  @named(@by_number.pieces_without_node(node_number(@nodes, node)))
 }
 
 // Builds the tree of blocks and cut nodes for each component, in the same order as `components`.
@@ -251,9 +239,14 @@ pub fn Analysis.blocks(self) -> List<Block<NodeId, EdgeId>> {
   @named_blocks(@by_number.blocks())
 }
 
-fn Analysis.node_number(self, id: NodeId) -> Size { @nodes.find(id) else fail UnknownNode { id } }
+// Every question finds its id by one of these two, whether it's put to an analysis or to a study.
+fn node_number<Id: Copy + Owned>(node_numbering: Numbering<Id>, id: Id) -> Size {
+  node_numbering.find(id) else fail UnknownNode { id }
+}
 
-fn Analysis.edge_number(self, id: EdgeId) -> Size { @edges.find(id) else fail UnknownEdge { id } }
+fn edge_number<Id: Copy + Owned>(edge_numbering: Numbering<Id>, id: Id) -> Size {
+  edge_numbering.find(id) else fail UnknownEdge { id }
+}
 
 fn Analysis.named(self, pieces: [List<Size>]) -> List<List<NodeId>> {
   claim @names_pieces(result, pieces)

@@ -16,7 +16,12 @@ pub data NegativeDemand { id: Size }
 pub data TooMuchDemand {}
 
 pub NegativeDemand is Shown {
-  fn text(self) -> Text { "the node {@id} has a negative demand" }
+  fn text(self) -> Text { negative_demand_text(@id) }
+}
+
+// A study by id has a failure of its own, with the same words.
+pub fn negative_demand_text<NodeId: Shown>(id: NodeId) -> Text {
+  "the node {id} has a negative demand"
 }
 
 pub TooMuchDemand is Shown {

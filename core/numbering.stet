@@ -152,6 +152,19 @@ pub spec fn Numbering.knows(self, id: Id) -> Bool {
   any number in 0..@ids.size { @is_number_of(number, id) }
 }
 
+// An id's number, if it has one and the comparison is consistent on it. The claims on a question
+// say what's answered for that number, and that it fails if the numbering `lacks` the id.
+pub spec fn Numbering.number_of(self, id: Id) -> Int? {
+  claim if @can_place(id) {
+    every number in 0..@ids.size { (result == number) == @is_number_of(number, id) }
+  }
+
+  if @can_place(id) { @ids.find_where(other => is_same(other, id, @before)) } else { none }
+}
+
+// Whether the comparison is consistent on an id, and ties it with none of these.
+pub spec fn Numbering.lacks(self, id: Id) -> Bool { @can_place(id) and not @knows(id) }
+
 pub spec fn Numbering.has_all(self, numbers: [Size]) -> Bool {
   every number in numbers { number < @ids.size }
 }

@@ -17,7 +17,7 @@ pub type Dependencies<NodeId: Owned, EdgeId: Owned> = answers.Dependencies<NodeI
 pub data NegativeDemand<NodeId: Owned> { id: NodeId }
 
 pub NegativeDemand<NodeId: Owned + Shown> is Shown {
-  fn text(self) -> Text { "the node {@id} has a negative demand" }
+  fn text(self) -> Text { amounts.negative_demand_text(@id) }
 }
 
 // What's known about one choice of sources and demands. It has its own copy of the ids, so it can
@@ -111,71 +111,59 @@ pub fn Study.unsupplied(self) -> Unsupplied<NodeId> {
 // Returns how many nodes an edge's loss cuts off, and their total demand. After a binary search for
 // the id, it takes constant time.
 pub fn Study.impact_of_edge(self, edge: EdgeId) -> Impact fails UnknownEdge<EdgeId> {
-  claim if @edges.can_place(edge) {
-    succeeds == @edges.knows(edge) and every number in 0..@edges.ids.size {
-      if @edges.is_number_of(number, edge) {
-        succeeds and result == @by_number.impact_of_edge(number)
-      }
-    }
+  claim if @edges.number_of(edge) is some(number) {
+    succeeds and result == @by_number.impact_of_edge(number)
   }
 
+  claim if @edges.lacks(edge) { fails }
   claim if fails UnknownEdge { id } { identical(id, edge) }
   claim never panics
   claim terminates
 
-  @by_number.impact_of_edge(@edge_number(edge))
+  @by_number.impact_of_edge(edge_number(@edges, edge))
 }
 
 // Returns the same for a node's loss.
 pub fn Study.impact_of_node(self, node: NodeId) -> Impact fails UnknownNode<NodeId> {
-  claim if @nodes.can_place(node) {
-    succeeds == @nodes.knows(node) and every number in 0..@nodes.ids.size {
-      if @nodes.is_number_of(number, node) {
-        succeeds and result == @by_number.impact_of_node(number)
-      }
-    }
+  claim if @nodes.number_of(node) is some(number) {
+    succeeds and result == @by_number.impact_of_node(number)
   }
 
+  claim if @nodes.lacks(node) { fails }
   claim if fails UnknownNode { id } { identical(id, node) }
   claim never panics
   claim terminates
 
-  @by_number.impact_of_node(@node_number(node))
+  @by_number.impact_of_node(node_number(@nodes, node))
 }
 
 // Returns the nodes that an edge's loss cuts off, each once and not sorted. After a binary search
 // for the id, the time is in proportion to their number.
 pub fn Study.cut_off_by_edge(self, edge: EdgeId) -> List<NodeId> fails UnknownEdge<EdgeId> {
-  claim if @edges.can_place(edge) {
-    succeeds == @edges.knows(edge) and every number in 0..@edges.ids.size {
-      if @edges.is_number_of(number, edge) {
-        succeeds and @nodes.are_ids_of(result, @by_number.cut_off_by_edge(number))
-      }
-    }
+  claim if @edges.number_of(edge) is some(number) {
+    succeeds and @nodes.are_ids_of(result, @by_number.cut_off_by_edge(number))
   }
 
+  claim if @edges.lacks(edge) { fails }
   claim if fails UnknownEdge { id } { identical(id, edge) }
   claim never panics
   claim terminates
 
-  @nodes.ids_of(@by_number.cut_off_by_edge(@edge_number(edge)))
+  @nodes.ids_of(@by_number.cut_off_by_edge(edge_number(@edges, edge)))
 }
 
 // Returns the same for a node's loss.
 pub fn Study.cut_off_by_node(self, node: NodeId) -> List<NodeId> fails UnknownNode<NodeId> {
-  claim if @nodes.can_place(node) {
-    succeeds == @nodes.knows(node) and every number in 0..@nodes.ids.size {
-      if @nodes.is_number_of(number, node) {
-        succeeds and @nodes.are_ids_of(result, @by_number.cut_off_by_node(number))
-      }
-    }
+  claim if @nodes.number_of(node) is some(number) {
+    succeeds and @nodes.are_ids_of(result, @by_number.cut_off_by_node(number))
   }
 
+  claim if @nodes.lacks(node) { fails }
   claim if fails UnknownNode { id } { identical(id, node) }
   claim never panics
   claim terminates
 
-  @nodes.ids_of(@by_number.cut_off_by_node(@node_number(node)))
+  @nodes.ids_of(@by_number.cut_off_by_node(node_number(@nodes, node)))
 }
 
 // Ranks every edge whose loss cuts off a node: greater demand first, then more nodes, and then the
@@ -201,27 +189,20 @@ pub fn Study.worst_nodes(self) -> List<Ranked<NodeId>> {
 // a binary search for the id, the time is in proportion to their number.
 pub fn Study.dependencies(self, node: NodeId) -> Dependencies<NodeId, EdgeId>
     fails UnknownNode<NodeId> {
-  claim if @nodes.can_place(node) {
-    succeeds == @nodes.knows(node) and every number in 0..@nodes.ids.size {
-      if @nodes.is_number_of(number, node) {
-        succeeds
-          and @edges.are_ids_of(result.edges, @by_number.dependencies(number).edges)
-          and @nodes.are_ids_of(result.nodes, @by_number.dependencies(number).nodes)
-      }
-    }
+  claim if @nodes.number_of(node) is some(number) {
+    succeeds
+      and @edges.are_ids_of(result.edges, @by_number.dependencies(number).edges)
+      and @nodes.are_ids_of(result.nodes, @by_number.dependencies(number).nodes)
   }
 
+  claim if @nodes.lacks(node) { fails }
   claim if fails UnknownNode { id } { identical(id, node) }
   claim never panics
   claim terminates
 
-  by_number = @by_number.dependencies(@node_number(node))
+  by_number = @by_number.dependencies(node_number(@nodes, node))
   Dependencies { edges: @edges.ids_of(by_number.edges), nodes: @nodes.ids_of(by_number.nodes) }
 }
-
-fn Study.node_number(self, id: NodeId) -> Size { @nodes.find(id) else fail UnknownNode { id } }
-
-fn Study.edge_number(self, id: EdgeId) -> Size { @edges.find(id) else fail UnknownEdge { id } }
 
 fn named_ranking<Id: Copy + Owned>(
   ranks: Numbering<Id>,
