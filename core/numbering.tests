@@ -1,4 +1,4 @@
-fn is_less(a: i8, b: i8) -> Bool { a < b }
+import ../tests/comparers { is_less }
 
 test "an id's number is its rank among the distinct ids" (ids: List<i8>, wanted: i8) {
   (numbering, numbers) = number(ids, is_less)

@@ -5,11 +5,8 @@
 import bridges { Edge }
 import random
 import bridges/numbered { Ends }
-
-const n = 1_000_000
-
-// This is many times what any part needs, and far less than a quadratic step would.
-const time_limit = 30s
+import ../tests/comparers { is_less }
+import ./checks { check, check_time, n, report }
 
 data Counts { bridges: Int, cut_nodes: Int, blocks: Int }
 
@@ -18,19 +15,6 @@ fn edges_of(edge_count: Size, ends_of: fn(Size) -> (Int, Int)) -> List<Ends> {
     (a, b) = ends_of(edge)
     Ends { a, b }
   })
-}
-
-fn check(holds: Bool, what: Str) {
-  if not holds { panic("wrong: {what}") }
-}
-
-fn check_time(part: Str, start: MonotonicTime) {
-  if Clock.monotonic() - start >= time_limit { panic("too slow: {part}") }
-}
-
-fn report(part: Str, start: MonotonicTime) {
-  Console.print("{part}: {(Clock.monotonic() - start).ms()} ms")
-  check_time(part, start)
 }
 
 // Each id is the opposite of its number, so the sort has to turn them around.
@@ -227,19 +211,17 @@ fn is_refused(edges: [Edge<Text, Int>]) -> Bool {
   false
 }
 
-fn is_lower(a: Int, b: Int) -> Bool { a < b }
-
 // Comparisons of the user's own are checked, which can't afford to try every pair of ids.
 fn check_own_comparisons() {
   var rng = random.new(1), edges = List.filled_by(n - 1, i => Edge<Int, Int>(i, i, i + 1))
   rng.shuffle(edit edges)
   var start = Clock.monotonic()
-  path = bridges.analyze_by(edges, is_lower, is_lower)
+  path = bridges.analyze_by(edges, is_less, is_less)
   check(path.bridges().size == n - 1 and path.cut_nodes().size == n - 2, "a shuffled path")
   report("a shuffled path, by the user's comparisons", start)
 
   start = Clock.monotonic()
-  pipe = bridges.analyze_by(List.filled(n, Edge(1, 2, 3)), is_lower, is_lower)
+  pipe = bridges.analyze_by(List.filled(n, Edge(1, 2, 3)), is_less, is_less)
   check(pipe.bridges() == [1], "a million ties")
   report("a million ties, by the user's comparisons", start)
 }

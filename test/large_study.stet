@@ -3,24 +3,7 @@
 
 import bridges { Analysis, Demand, Edge, Impact, Ranked, UnknownNode }
 import random
-
-const n = 1_000_000
-
-// This is many times what any part needs, and far less than a quadratic step would.
-const time_limit = 30s
-
-fn check(holds: Bool, what: Str) {
-  if not holds { panic("wrong: {what}") }
-}
-
-fn check_time(part: Str, start: MonotonicTime) {
-  if Clock.monotonic() - start >= time_limit { panic("too slow: {part}") }
-}
-
-fn report(part: Str, start: MonotonicTime) {
-  Console.print("{part}: {(Clock.monotonic() - start).ms()} ms")
-  check_time(part, start)
-}
+import ./checks { check, check_time, n, report }
 
 fn graph_of(edge_count: Size, ends_of: fn(Int) -> (Int, Int)) -> Analysis<Int, Int> {
   bridges.analyze(List.filled_by(edge_count, edge => {

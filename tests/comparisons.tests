@@ -5,6 +5,7 @@ import runtime
 import sim
 import tasks
 import ../bridges { Analysis, Edge }
+import ./comparers { is_less }
 
 // Returns none if the graph is refused for its comparison. Any other panic fails the test.
 fn unless_refused<NodeId: Copy + Owned, EdgeId: Copy + Owned>(
@@ -22,8 +23,6 @@ fn unless_refused<NodeId: Copy + Owned, EdgeId: Copy + Owned>(
     return none
   }
 }
-
-fn is_less<Id: Ordered>(a: Id, b: Id) -> Bool { a < b }
 
 fn is_at_most(a: Int, b: Int) -> Bool { a <= b }
 

@@ -3,8 +3,9 @@
 import random
 import ../bridges { Block, BlockTree, Demand, DuplicateEdge, Edge, Link, UnknownEdge, UnknownNode }
 import ../core/graph { Graph }
+import ./comparers { is_before_in_any_case, is_greater }
 import ./model
-import ./samples { SmallNode, small_graph, sparse_graph }
+import ./samples { SmallNode, scramble, small_graph, sparse_graph }
 
 // The names are in the opposite order to the numbers, so ranks are never the numbers themselves.
 fn name(node: Size) -> Text { "n{99 - node}" }
@@ -78,11 +79,8 @@ test "reordering the input changes no answer, nor the order within one" (seed: u
   first = bridges.analyze(edges, nodes)
 
   var rng = random.new(order)
-  rng.shuffle(edit edges)
+  scramble(edit edges, edit rng)
   rng.shuffle(edit nodes)
-  for edit edge in edges {
-    if rng.below(2) == 0 { swap(edit edge.a, edit edge.b) }
-  }
 
   second = bridges.analyze(edges, nodes)
   expect second.bridges() == first.bridges() and second.cut_nodes() == first.cut_nodes()
@@ -133,8 +131,6 @@ test "a question about an id that isn't in the graph fails" {
   expect "{UnknownEdge { id: 4 }}" == "the graph has no edge 4"
 }
 
-fn is_before_in_any_case(a: Text, b: Text) -> Bool { a.lower_ascii() < b.lower_ascii() }
-
 // This has no `<`.
 data Cable { number: Int }
 
@@ -150,8 +146,6 @@ test "the user's comparison decides which ids are the same, and how they're orde
   expect analysis.cut_nodes() == ["Oslo"] and analysis.is_cut_node("oslo")
   expect analysis.bridges() == [Cable { number: 2 }, Cable { number: 1 }]
 }
-
-fn is_greater(a: Int, b: Int) -> Bool { a > b }
 
 test "with ids compared by >, every list goes from the greatest down" {
   edges = [Edge(1, 1, 2), Edge(2, 2, 3), Edge(3, 3, 4), Edge(4, 4, 2), Edge(5, 7, 8)]

@@ -3,8 +3,9 @@
 import random
 import ../bridges { Analysis, Block, Demand, Dependencies, DuplicateEdge, Edge }
 import ../numbered
+import ./comparers { is_before_in_any_case }
 import ./model
-import ./samples { edges_of, sparse_graph }
+import ./samples { edges_of, scramble, sparse_graph }
 
 fn expect_one_pipe(analysis: Analysis<Text, Int>) {
   expect analysis.bridges() == [1] and analysis.cut_nodes().is_empty()
@@ -65,8 +66,6 @@ test "a study counts a repeated edge once, and adds up a repeated demand" {
     == [("R", 21, 3), ("W", 21, 2)]
   expect study.dependencies("H") == Dependencies { edges: [3], nodes: ["W", "R"] }
 }
-
-fn is_before_in_any_case(a: Text, b: Text) -> Bool { a.lower_ascii() < b.lower_ascii() }
 
 fn analyze_in_any_case(edges: [Edge<Text, Text>]) -> Analysis<Text, Text> {
   bridges.analyze_by(edges, is_before_in_any_case, is_before_in_any_case)
@@ -152,16 +151,13 @@ test "listing edges again, anywhere and from either end, changes no answer" (
   seed: u64,
   order: u64,
 ) {
-  var rng = random.new(order), listings = List<(Int, Int, Int)>()
+  var rng = random.new(order), edges = List<Edge<Int, Int>>()
   for id, ends in sparse_graph(seed, 24).edges {
-    for _ in 0..1 + rng.below(3) {
-      (a, b) = if rng.below(2) == 0 { (ends.a, ends.b) } else { (ends.b, ends.a) }
-      listings.push((-id, a, b))
-    }
+    edges.grow_by(1 + rng.below(3), Edge(-id, ends.a, ends.b))
   }
 
-  rng.shuffle(edit listings)
-  expect_each_edge_counts_once(listings)
+  scramble(edit edges, edit rng)
+  expect_each_edge_counts_once(edges.map(edge => (edge.id, edge.a, edge.b)))
 }
 
 test "every short list is accepted, or else refused for its lowest id with different ends" {

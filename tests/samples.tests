@@ -1,6 +1,7 @@
 // Graphs for the tests to try.
 
 import random
+import ../bridges { Edge }
 import ../core/graph { Ends, Graph }
 
 // With so few nodes, generated edges often make cycles, parallel edges and self-loops.
@@ -42,4 +43,15 @@ pub fn sparse_graph(seed: u64, node_count: Size) -> Graph {
   }
 
   Graph { node_count, edges }
+}
+
+// Lists the same edges in another way: shuffled, and with about half of them from the other end.
+pub fn scramble<NodeId: Owned, EdgeId: Owned>(
+  edit edges: List<Edge<NodeId, EdgeId>>,
+  edit rng: random.Rng,
+) {
+  rng.shuffle(edit edges)
+  for edit edge in edges {
+    if rng.below(2) == 0 { swap(edit edge.a, edit edge.b) }
+  }
 }

@@ -5,17 +5,12 @@ import random { Rng }
 import ../bridges {
   Analysis, Demand, Dependencies, Edge, Impact, NegativeDemand, Study, TooMuchDemand, UnknownNode,
 }
-import ./samples { SmallNode, sparse_graph }
-
-fn is_before_in_any_case(a: Text, b: Text) -> Bool { a.lower_ascii() < b.lower_ascii() }
-
-fn is_lower(a: Int, b: Int) -> Bool { a < b }
-
-fn is_higher(a: Int, b: Int) -> Bool { a > b }
+import ./comparers { is_before_in_any_case, is_greater, is_less }
+import ./samples { SmallNode, scramble, sparse_graph }
 
 fn well_and_farm() -> Analysis<Text, Int> {
   edges: List<Edge<Text, Int>> = [Edge(1, "Well", "Inn"), Edge(2, "INN", "Farm")]
-  bridges.analyze_by(edges, is_before_in_any_case, is_lower)
+  bridges.analyze_by(edges, is_before_in_any_case, is_less)
 }
 
 test "a study takes any spelling, and answers with those of its analysis" {
@@ -39,7 +34,7 @@ test "a negative demand has the analysis's spelling, and an unknown node the fir
 
 test "lowest and ascending mean by the analysis's comparison" {
   edges = [Edge(1, 0, 1), Edge(2, 0, 2), Edge(3, 3, 4)]
-  analysis = bridges.analyze_by(edges, is_higher, is_higher)
+  analysis = bridges.analyze_by(edges, is_greater, is_greater)
   study = analysis.study([0], [])
   expect study.unsupplied().nodes == [4, 3] and study.worst_edges().map(entry => entry.id) == [2, 1]
   expect analysis.study([7], [Demand(9, 0), Demand(8, 0)]) fails UnknownNode { id: 9 }
@@ -60,18 +55,17 @@ fn shuffled_study(
 ) -> Study<Text, Int> {
   var rng = random.new(order), edges = List<Edge<Text, Int>>()
   for id, ends in sparse_graph(seed, 24).edges {
-    (a, b) = if rng.below(2) == 0 { (ends.a, ends.b) } else { (ends.b, ends.a) }
-    edges.push(Edge(id, any_spelling(a, edit rng), any_spelling(b, edit rng)))
+    edges.push(Edge(id, any_spelling(ends.a, edit rng), any_spelling(ends.b, edit rng)))
   }
 
   var nodes = List.filled_by(24, node => any_spelling(node, edit rng))
   var named = sources.map(node => any_spelling(node, edit rng))
   var demands = amounts.map(((node, amount)) => Demand(any_spelling(node, edit rng), amount))
-  rng.shuffle(edit edges)
+  scramble(edit edges, edit rng)
   rng.shuffle(edit nodes)
   rng.shuffle(edit named)
   rng.shuffle(edit demands)
-  bridges.analyze_by(edges, is_before_in_any_case, is_lower, nodes).study(named, demands)
+  bridges.analyze_by(edges, is_before_in_any_case, is_less, nodes).study(named, demands)
 }
 
 // Writes out every answer, in its own order and in lower case.

@@ -3,7 +3,8 @@
 
 import random
 import ../bridges { Analysis, DuplicateEdge, Edge, UnknownEdge, UnknownNode }
-import ./samples { SmallNode, sparse_graph }
+import ./comparers { is_before_in_any_case, is_less }
+import ./samples { SmallNode, scramble, sparse_graph }
 
 // The comparison looks only at `key`.
 data Id { key: Int, spelling: Int }
@@ -31,13 +32,9 @@ fn named_nodes(analysis: Analysis<Id, Id>, edges: [Edge<Id, Id>]) -> List<Id> {
   lists.flat_map(list => list)
 }
 
-fn is_before_in_any_case(a: Text, b: Text) -> Bool { a.lower_ascii() < b.lower_ascii() }
-
-fn is_lower(a: Int, b: Int) -> Bool { a < b }
-
 test "a spelling in nodes comes before one in edges, and an edge's a before its b" {
   edges: List<Edge<Text, Int>> = [Edge(2, "Bergen", "BERGEN"), Edge(1, "bergen", "oslo")]
-  analysis = bridges.analyze_by(edges, is_before_in_any_case, is_lower, nodes: ["OSLO", "Oslo"])
+  analysis = bridges.analyze_by(edges, is_before_in_any_case, is_less, nodes: ["OSLO", "Oslo"])
   expect analysis.components() == [["Bergen", "OSLO"]]
 }
 
@@ -73,9 +70,8 @@ test "reordering or respelling the input changes nothing but spellings" (seed: u
   })
 
   var rng = random.new(order), respelled = copy edges
-  rng.shuffle(edit respelled)
+  scramble(edit respelled, edit rng)
   for edit edge in respelled {
-    if rng.below(2) == 0 { swap(edit edge.a, edit edge.b) }
     edge.id.spelling = rng.below(9)
     edge.a.spelling = rng.below(9)
     edge.b.spelling = rng.below(9)
