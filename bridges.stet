@@ -113,7 +113,10 @@ pub fn analyze_by<NodeId: Copy + Owned, EdgeId: Copy + Owned>(
     is_lowest_conflict(id, edges, node_before, edge_before)
   }
 
+  // The two claims above need both comparisons to be consistent. This one holds even if that of the
+  // nodes isn't, so edges whose ids all differ never get a `DuplicateEdge`.
   claim if orders_edges and fails { has_repeat(edges, edge_before) }
+
   claim if orders_both and succeeds { result.is_of(edges, nodes) }
   claim if succeeds { result.agrees_with_comparisons(edges, nodes) }
   claim if fails { Input.check_comparisons returned _ }

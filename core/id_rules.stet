@@ -145,20 +145,6 @@ pub spec fn has_repeat<NodeId: Copy + Owned, EdgeId: Copy + Owned>(
   any index in 0..edges.size { repeats(edges, index, before) }
 }
 
-// Whether an id is the lowest that's repeated, as it was first given. No claim here needs this, but
-// it's public, so a user's may name it.
-pub spec fn is_lowest_repeat<NodeId: Copy + Owned, EdgeId: Copy + Owned>(
-  id: EdgeId,
-  edges: [Edge<NodeId, EdgeId>],
-  before: Before<EdgeId>,
-) -> Bool {
-  is_first(id, edge_ids(edges), before)
-    and (any index, edge in edges {
-      repeats(edges, index, before) and is_same(id, edge.id, before)
-    })
-    and every index, edge in edges { not (repeats(edges, index, before) and before(edge.id, id)) }
-}
-
 // Whether two listings join the same nodes, either way round.
 spec fn have_same_ends<NodeId: Copy + Owned, EdgeId: Copy + Owned>(
   one: Edge<NodeId, EdgeId>,

@@ -165,11 +165,6 @@ pub proof fn cross(graph: Graph, loss: Loss, edge: Int, a: Int, b: Int) {
   witness(graph, loss, Walk { nodes: [a, b] }, a, b)
 }
 
-pub proof fn ends_remain(graph: Graph, loss: Loss, a: Int, b: Int) {
-  require connects(graph, loss, a, b)
-  claim remains(graph, loss, a) and remains(graph, loss, b)
-}
-
 pub proof fn turn_back(graph: Graph, loss: Loss, a: Int, b: Int) {
   require connects(graph, loss, a, b)
   claim connects(graph, loss, b, a)

@@ -74,6 +74,9 @@ fn Analysis.node_numbers(self, ids: [NodeId]) -> List<Size> fails UnknownNode<No
   claim never panics
   claim terminates
 
+  // These invariants are proved in each of the package's programs that makes a study. If one makes
+  // none, `stet prove` lists them as "Not proved" for that program, so test/large.stet makes one
+  // too.
   var numbers = List<Size>(), lowest_unknown: Size? = none
   for index, id in ids {
     invariant @nodes.has_all(numbers)

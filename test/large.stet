@@ -190,6 +190,8 @@ fn check_repeated_edges() {
   var start = Clock.monotonic()
   path = bridges.analyze(there + there.map(edge => Edge(edge.id, edge.b, edge.a)))
   check(path.bridges().size == n - 1 and path.cut_nodes().size == n - 2, "a path listed twice")
+  study = path.study([0], []) catch e { panic("{e}") }
+  check(study.worst_edges().size == n - 1, "the ranking of a path listed twice")
   report("a path listed from both ends", start)
 
   var copies = List.filled(n, Edge<Text, Int>(1, "A", "B"))

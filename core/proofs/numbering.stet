@@ -138,14 +138,3 @@ pub proof fn compares_by_number<Id: Copy + Owned>(
   claim ranks.before(given[i], ranks.ids[b]) == (a < b)
     and ranks.before(ranks.ids[b], given[i]) == (b < a)
 }
-
-// No id has two numbers.
-pub proof fn only_numbers<Id: Copy + Owned>(ranks: Numbering<Id>, given: [Id], numbers: [Size]) {
-  require is_order(given, ranks.before) and ranks.is_of(given)
-  require numbers.size == given.size and every i, id in given { ranks.is_number_of(numbers[i], id) }
-  claim every i, id in given {
-    every number in 0..ranks.ids.size {
-      if ranks.is_number_of(number, id) { number == numbers[i] }
-    }
-  }
-}
