@@ -119,7 +119,7 @@ pub fn Analysis.components(self) -> List<List<Size>> {
 
 // Builds the tree of blocks and cut nodes for each component, in the same order as `components`.
 pub fn Analysis.block_trees(self) -> List<BlockTree> {
-  claim blocks.have_the_right_edges(@graph, result)
+  claim blocks.have_each_edge_once(@graph, result)
   claim blocks.are_block_trees(@graph, result) and blocks.go_by_lowest(@graph, result)
   claim never panics
   claim terminates

@@ -1,5 +1,6 @@
 // What it means for blocks and their trees to be right. Like reach.stet, this knows nothing of
-// forests or chains, and none of it is compiled.
+// forests or chains, and none of it is compiled. The one definition of a block is `is_block`, in
+// reach.stet.
 
 part of blocks
 
@@ -126,23 +127,24 @@ pub spec fn comes_before(a: Link, b: Link) -> Bool {
   a.cut_node < b.cut_node or (a.cut_node == b.cut_node and a.block < b.block)
 }
 
-// Whether every edge but a self-loop is in a block, with just the edges that it shares one with.
-pub spec fn have_the_right_edges(graph: Graph, trees: [BlockTree<Size, Size>]) -> Bool {
+// Whether every edge but a self-loop is in a block, and none is in two. `is_block` says which edges
+// a block has, but leaves it to be proved that each edge gets one.
+pub spec fn have_each_edge_once(graph: Graph, trees: [BlockTree<Size, Size>]) -> Bool {
   opaque
-  (every tree in trees {
-    every block in tree.blocks {
-      every edge in block.edges {
-        is_between_two(graph, edge) and every other in 0..graph.edges.size {
-          block.edges.has(other) == share_a_block(graph, edge, other)
-        }
-      }
+  (every edge, ends in graph.edges {
+    ends.a == ends.b or any tree in trees {
+      any block in tree.blocks { block.edges.has(edge) }
     }
   })
-    and every edge in 0..graph.edges.size {
-      if is_between_two(graph, edge) {
-        any tree in trees {
-          any block in tree.blocks { block.edges.has(edge) }
-        }
+    and every i, tree in trees {
+      every j, block in tree.blocks {
+        every edge in block.edges { is_only_in(trees, i, j, edge) }
       }
     }
+}
+
+spec fn is_only_in(trees: [BlockTree<Size, Size>], tree: Int, block: Int, edge: Int) -> Bool {
+  every i, other_tree in trees {
+    every j, other in other_tree.blocks { not other.edges.has(edge) or (i == tree and j == block) }
+  }
 }

@@ -8,10 +8,7 @@ part block_rules, proofs/blocks, proofs/homes, proofs/links, proofs/members, pro
 import ./chains { Chains }
 import ./forest { Forest }
 import ./graph { Graph }
-import ./reach {
-  Loss, ascends_below, connects, end_besides, hold_together, is_between_two, is_block,
-  share_a_block,
-}
+import ./reach { Loss, ascends_below, connects, hold_together, is_block }
 import ./separation { belongs, is_analyzed, is_sealed }
 
 // A largest connected part of the graph that no single node's loss would split. Both lists are in
@@ -38,7 +35,7 @@ type Builder { trees: List<BlockTree<Size, Size>>, homes: List<Home> }
 pub fn trees(graph: Graph, forest: Forest, chains: Chains) -> List<BlockTree<Size, Size>> {
   proved require is_analyzed(graph, forest, chains)
   proved require forest.has_lowest_roots()
-  claim have_the_right_edges(graph, result)
+  claim have_each_edge_once(graph, result)
   claim are_block_trees(graph, result) and go_by_lowest(graph, result)
   claim never panics
   claim terminates
@@ -46,7 +43,7 @@ pub fn trees(graph: Graph, forest: Forest, chains: Chains) -> List<BlockTree<Siz
   var builder = Builder.new(graph, forest, chains)
   builder.add_nodes(graph, forest, chains)
   builder.add_edges(graph, forest, chains)
-  proof finished(graph, forest, chains, builder)
+  proof built_edges(graph, forest, chains, builder)
   proof built_trees(graph, forest, chains, builder)
   proof built_in_order(graph, forest, chains, builder)
   builder.trees

@@ -127,28 +127,6 @@ pub spec fn ascends_below(numbers: [Size], limit: Int) -> Bool {
   }
 }
 
-// Whether what's left of two edges stays connected whichever node is lost. Self-loops don't count.
-pub spec fn share_a_block(graph: Graph, edge: Int, other: Int) -> Bool {
-  is_between_two(graph, edge)
-    and is_between_two(graph, other)
-    and every node in 0..graph.node_count {
-      connects(
-        graph,
-        :node(node),
-        end_besides(graph.edges[edge], node),
-        end_besides(graph.edges[other], node),
-      )
-    }
-}
-
-pub spec fn is_between_two(graph: Graph, edge: Int) -> Bool {
-  0 <= edge < graph.edges.size and graph.edges[edge].a != graph.edges[edge].b
-}
-
-pub spec fn end_besides(ends: Ends, node: Int) -> Int {
-  if ends.a == node { ends.b } else { ends.a }
-}
-
 // The rest of this file is the facts about walks that the proofs use.
 
 pub proof fn stay(graph: Graph, loss: Loss, a: Int) {

@@ -1,4 +1,4 @@
-// Why edges that are given the same home share a block, and no others do.
+// The heads that the other proofs about blocks go by, and why each edge is put in just one block.
 
 part of blocks
 
@@ -26,7 +26,7 @@ spec fn Builder.has_edges_before(self, graph: Graph, forest: Forest, limit: Int)
       ascends_below(block.edges, limit) and every edge in 0..limit {
         home = @homes[forest.lower_end(graph.edges[edge])]
         block.edges.has(edge)
-          == (is_between_two(graph, edge) and home.tree == i and home.block == j)
+          == (graph.edges[edge].a != graph.edges[edge].b and home.tree == i and home.block == j)
       }
     }
   }
@@ -37,33 +37,10 @@ spec fn has_same_edges(tree: BlockTree<Size, Size>, before: BlockTree<Size, Size
     and every i, block in tree.blocks { block.edges == before.blocks[i].edges }
 }
 
-proof fn finished(graph: Graph, forest: Forest, chains: Chains, builder: Builder) {
+proof fn built_edges(graph: Graph, forest: Forest, chains: Chains, builder: Builder) {
   require is_analyzed(graph, forest, chains) and builder.is_laid_out(forest, chains)
   require builder.has_edges_before(graph, forest, graph.edges.size)
-  claim have_the_right_edges(graph, builder.trees)
-
-  prove every a in 0..graph.node_count {
-    every b in 0..graph.node_count {
-      (builder.homes[a] == builder.homes[b]) == (head(forest, chains, a) == head(forest, chains, b))
-    }
-  } by {
-    same_home(graph, forest, chains, builder.homes, a, b)
-  }
-
-  prove every edge in 0..graph.edges.size {
-    every other in 0..graph.edges.size {
-      if is_between_two(graph, edge) and is_between_two(graph, other) {
-        share_a_block(graph, edge, other)
-          == (edge_head(graph, forest, chains, edge) == edge_head(graph, forest, chains, other))
-      }
-    }
-  } by {
-    if edge_head(graph, forest, chains, edge) == edge_head(graph, forest, chains, other) {
-      same_head(graph, forest, chains, edge, other)
-    } else {
-      different_heads(graph, forest, chains, edge, other)
-    }
-  }
+  claim have_each_edge_once(graph, builder.trees)
 
   prove every edge, ends in graph.edges {
     home = builder.homes[forest.lower_end(ends)]
@@ -92,56 +69,6 @@ spec fn hangs(forest: Forest, chains: Chains, at: Int) -> Bool {
   0 <= at < forest.visits.size
     and forest.visits[at].parent < at
     and chains.starts[at] >= forest.visits[at].parent
-}
-
-// After a node's loss, what's left of an edge is in the same sealed subtrees as its head.
-proof fn goes_with_head(graph: Graph, forest: Forest, chains: Chains, edge: Int, node: Int) {
-  require is_analyzed(graph, forest, chains) and is_between_two(graph, edge)
-
-  spec end = end_besides(graph.edges[edge], node)
-  spec top = edge_head(graph, forest, chains, edge)
-  claim hangs(forest, chains, top)
-  claim every sealed in 0..graph.node_count {
-    if is_sealed(forest, chains, :node(node), sealed) {
-      forest.is_under(forest.positions[end], sealed) == forest.is_under(top, sealed)
-    }
-  }
-
-  ends = graph.edges[edge]
-  lower = forest.lower_end(ends)
-  head_is_above(graph, forest, chains, lower)
-  prove every sealed in 0..graph.node_count {
-    if is_sealed(forest, chains, :node(node), sealed) {
-      forest.is_under(forest.positions[end], sealed) == forest.is_under(top, sealed)
-    }
-  } by {
-    if ends.a != node and ends.b != node {
-      separation.no_edge_leaves(graph, forest, chains, :node(node), sealed, edge)
-    }
-  }
-}
-
-proof fn same_head(graph: Graph, forest: Forest, chains: Chains, edge: Int, other: Int) {
-  require is_analyzed(graph, forest, chains)
-    and is_between_two(graph, edge)
-    and is_between_two(graph, other)
-  require edge_head(graph, forest, chains, edge) == edge_head(graph, forest, chains, other)
-  claim share_a_block(graph, edge, other)
-
-  prove every node in 0..graph.node_count {
-    connects(
-      graph,
-      :node(node),
-      end_besides(graph.edges[edge], node),
-      end_besides(graph.edges[other], node),
-    )
-  } by {
-    goes_with_head(graph, forest, chains, edge, node)
-    goes_with_head(graph, forest, chains, other, node)
-    a = forest.positions[end_besides(graph.edges[edge], node)]
-    b = forest.positions[end_besides(graph.edges[other], node)]
-    same_seals(graph, forest, chains, node, a, b, forest.visits[a].root)
-  }
 }
 
 // Two positions in the same sealed subtrees are connected. This descends to the nearest of those.
@@ -197,25 +124,4 @@ proof fn sealed_child(graph: Graph, forest: Forest, chains: Chains, at: Int, roo
 
   parent = forest.visits[at].parent
   if parent != root { sealed_child(graph, forest, chains, parent, root) }
-}
-
-// Losing the parent of the later head parts the two edges.
-proof fn different_heads(graph: Graph, forest: Forest, chains: Chains, edge: Int, other: Int) {
-  require is_analyzed(graph, forest, chains)
-    and is_between_two(graph, edge)
-    and is_between_two(graph, other)
-  require edge_head(graph, forest, chains, edge) != edge_head(graph, forest, chains, other)
-  claim not share_a_block(graph, edge, other)
-
-  goes_with_head(graph, forest, chains, edge, 0)
-  goes_with_head(graph, forest, chains, other, 0)
-  top = max(edge_head(graph, forest, chains, edge), edge_head(graph, forest, chains, other))
-  node = forest.nodes[forest.visits[top].parent]
-  goes_with_head(graph, forest, chains, edge, node)
-  goes_with_head(graph, forest, chains, other, node)
-  a = end_besides(graph.edges[edge], node)
-  b = end_besides(graph.edges[other], node)
-  if connects(graph, :node(node), a, b) {
-    separation.no_walk_leaves(graph, forest, chains, :node(node), top, a, b)
-  }
 }

@@ -186,7 +186,7 @@ proof fn same_numbers(a: [Size], b: [Size], limit: Size) {
 
 // Laid end to end, the trees' blocks are all the blocks.
 pub proof fn flattened(graph: Graph, trees: [BlockTree<Size, Size>]) {
-  require are_block_trees(graph, trees) and have_the_right_edges(graph, trees)
+  require are_block_trees(graph, trees) and have_each_edge_once(graph, trees)
   claim are_all_blocks(graph, trees.flat_map(tree => tree.blocks))
 
   flattened_up_to(graph, trees, trees.size)
