@@ -7,7 +7,7 @@
 
 pub module
 
-part core/id_rules, core/input, core/proofs/ids, core/proofs/order, study/by_id
+part core/id_rules, core/input, core/proofs/ids, core/proofs/reordering, study/by_id
 
 import ./core/amounts
 import ./core/answers
@@ -51,12 +51,12 @@ pub UnknownEdge<EdgeId: Owned + Shown> is Shown {
 
 // What's known about one graph. It has its own copy of the ids, and never changes.
 pub type Analysis<NodeId: Copy + Owned, EdgeId: Copy + Owned> {
-  nodes: Numbering<NodeId>,
-  edges: Numbering<EdgeId>,
+  node_numbering: Numbering<NodeId>,
+  edge_numbering: Numbering<EdgeId>,
   by_number: numbered.Analysis,
 }
   // This isn't a claim, since every user's release would then have to prove the numbering again.
-  where by_number.has_counts(nodes.ids.size, edges.ids.size)
+  where by_number.has_counts(node_numbering.ids.size, edge_numbering.ids.size)
 
 // Analyzes a graph whose ids can be compared with `<`. Its nodes are the ends of its edges, and any
 // others in `nodes`. An edge may be listed any number of times, from either end, and counts once.
@@ -73,10 +73,10 @@ pub fn analyze<NodeId: Key + Ordered + Copy + Owned, EdgeId: Key + Ordered + Cop
   claim if succeeds {
     result.is_of(edges, nodes)
       and (every a: NodeId {
-        every b: NodeId { result.nodes.before(a, b) == (a < b) }
+        every b: NodeId { result.node_numbering.before(a, b) == (a < b) }
       })
       and every a: EdgeId {
-        every b: EdgeId { result.edges.before(a, b) == (a < b) }
+        every b: EdgeId { result.edge_numbering.before(a, b) == (a < b) }
       }
   }
 
@@ -106,81 +106,82 @@ pub fn analyze_by<NodeId: Copy + Owned, EdgeId: Copy + Owned>(
   take edge_before: Before<EdgeId>,
   nodes: [NodeId] = [],
 ) -> Analysis<NodeId, EdgeId> fails DuplicateEdge<EdgeId> {
-  spec orders_edges = is_order(edge_ids(edges), old edge_before)
-  spec orders_both = orders_edges and is_order(node_ids(edges, nodes), old node_before)
-  claim if orders_both { fails == has_conflict(edges, node_before, edge_before) }
-  claim if orders_both and fails DuplicateEdge { id } {
+  spec is_consistent_on_edges = is_order(edge_ids(edges), old edge_before)
+  spec is_consistent_on_both =
+    is_consistent_on_edges and is_order(node_ids(edges, nodes), old node_before)
+  claim if is_consistent_on_both { fails == has_conflict(edges, node_before, edge_before) }
+  claim if is_consistent_on_both and fails DuplicateEdge { id } {
     is_lowest_conflict(id, edges, node_before, edge_before)
   }
 
   // The two claims above need both comparisons to be consistent. This one holds even if that of the
   // nodes isn't, so edges whose ids all differ never get a `DuplicateEdge`.
-  claim if orders_edges and fails { has_repeat(edges, edge_before) }
+  claim if is_consistent_on_edges and fails { has_repeat(edges, edge_before) }
 
-  claim if orders_both and succeeds { result.is_of(edges, nodes) }
+  claim if is_consistent_on_both and succeeds { result.is_of(edges, nodes) }
   claim if succeeds { result.agrees_with_comparisons(edges, nodes) }
   claim if fails { Input.check_comparisons returned _ }
-  claim if succeeds { identical(result.nodes.before, node_before) }
-  claim if succeeds { identical(result.edges.before, edge_before) }
-  claim if orders_both { numbering.refuse_order never called }
+  claim if succeeds { identical(result.node_numbering.before, node_before) }
+  claim if succeeds { identical(result.edge_numbering.before, edge_before) }
+  claim if is_consistent_on_both { numbering.refuse_order never called }
   claim never panics except [numbering.refuse_order]
   claim terminates
 
   input = number_input(edges, nodes, node_before, edge_before)
   spec given = input
-  proof if orders_both { orders_pass(given) }
+  proof if is_consistent_on_both { consistent_comparisons_pass(given) }
   input.check_comparisons()
 
-  proof if orders_edges { repeats_agree(given) }
-  proof if orders_both { conflicts_agree(given) }
+  proof if is_consistent_on_edges { repeats_agree(given) }
+  proof if is_consistent_on_both { conflicts_agree(given) }
   analysis = input.analyze()
-  proof if orders_both { merge_agrees(given, analysis.graph().edges) }
+  proof if is_consistent_on_both { merge_agrees(given, analysis.graph().edges) }
   proof checks_hold(given, analysis.graph().edges)
   analysis
 }
 
 // Returns the edges whose loss would leave no way between their ends, in ascending order.
 pub fn Analysis.bridges(self) -> List<EdgeId> {
-  claim @edges.are_ids_of(result, @by_number.bridges())
+  claim @edge_numbering.are_ids_of(result, @by_number.bridges())
   claim never panics
   claim terminates
 
-  @edges.ids_of(@by_number.bridges())
+  @edge_numbering.ids_of(@by_number.bridges())
 }
 
 // Returns the nodes whose loss would part two others that are connected, in ascending order.
 pub fn Analysis.cut_nodes(self) -> List<NodeId> {
-  claim @nodes.are_ids_of(result, @by_number.cut_nodes())
+  claim @node_numbering.are_ids_of(result, @by_number.cut_nodes())
   claim never panics
   claim terminates
 
-  @nodes.ids_of(@by_number.cut_nodes())
+  @node_numbering.ids_of(@by_number.cut_nodes())
 }
 
 pub fn Analysis.is_bridge(self, edge: EdgeId) -> Bool fails UnknownEdge<EdgeId> {
-  claim if @edges.number_of(edge) is some(number) {
+  claim if @edge_numbering.number_of(edge) is some(number) {
     succeeds and result == reach.is_bridge(@graph(), number)
   }
 
-  claim if @edges.lacks(edge) { fails }
+  claim if @edge_numbering.lacks(edge) { fails }
   claim if fails UnknownEdge { id } { identical(id, edge) }
   claim never panics
   claim terminates
 
-  @by_number.is_bridge(edge_number(@edges, edge))
+  @by_number.is_bridge(edge_number(@edge_numbering, edge))
 }
 
 pub fn Analysis.is_cut_node(self, node: NodeId) -> Bool fails UnknownNode<NodeId> {
-  claim if @nodes.number_of(node) is some(number) {
+  claim if @node_numbering.number_of(node) is some(number) {
     succeeds and result == reach.is_cut_node(@graph(), number)
   }
 
-  claim if @nodes.lacks(node) { fails }
+  claim if @node_numbering.lacks(node) { fails }
   claim if fails UnknownNode { id } { identical(id, node) }
   claim never panics
   claim terminates
 
-  @by_number.is_cut_node(node_number(@nodes, node))
+  @by_number.is_cut_node(node_number(@node_numbering, node))
 }
 
 // Returns the nodes of each connected component. The components are in order of their lowest nodes.
@@ -196,32 +197,32 @@ pub fn Analysis.components(self) -> List<List<NodeId>> {
 // one. After a binary search for the id, the time is in proportion to the number of nodes in them.
 pub fn Analysis.pieces_without_edge(self, edge: EdgeId) -> List<List<NodeId>>
     fails UnknownEdge<EdgeId> {
-  claim if @edges.number_of(edge) is some(number) {
+  claim if @edge_numbering.number_of(edge) is some(number) {
     succeeds and @names_pieces(result, @by_number.pieces_without_edge(number))
   }
 
-  claim if @edges.lacks(edge) { fails }
+  claim if @edge_numbering.lacks(edge) { fails }
   claim if fails UnknownEdge { id } { identical(id, edge) }
   claim never panics
   claim terminates
 
-  @named(@by_number.pieces_without_edge(edge_number(@edges, edge)))
+  @named(@by_number.pieces_without_edge(edge_number(@edge_numbering, edge)))
 }
 
 // Returns what would be left of a node's component without it: several pieces for a cut node, none
 // for a node that's alone, or else one. It costs what `pieces_without_edge` does.
 pub fn Analysis.pieces_without_node(self, node: NodeId) -> List<List<NodeId>>
     fails UnknownNode<NodeId> {
-  claim if @nodes.number_of(node) is some(number) {
+  claim if @node_numbering.number_of(node) is some(number) {
     succeeds and @names_pieces(result, @by_number.pieces_without_node(number))
   }
 
-  claim if @nodes.lacks(node) { fails }
+  claim if @node_numbering.lacks(node) { fails }
   claim if fails UnknownNode { id } { identical(id, node) }
   claim never panics
   claim terminates
 
-  @named(@by_number.pieces_without_node(node_number(@nodes, node)))
+  @named(@by_number.pieces_without_node(node_number(@node_numbering, node)))
 }
 
 // Builds the tree of blocks and cut nodes for each component, in the same order as `components`.
@@ -254,7 +255,7 @@ fn edge_number<Id: Copy + Owned>(edge_numbering: Numbering<Id>, id: Id) -> Size 
 fn Analysis.named(self, pieces: [List<Size>]) -> List<List<NodeId>> {
   claim @names_pieces(result, pieces)
 
-  pieces.map(piece => @nodes.ids_of(piece))
+  pieces.map(piece => @node_numbering.ids_of(piece))
 }
 
 fn Analysis.named_blocks(self, blocks: [numbered.Block]) -> List<Block<NodeId, EdgeId>> {
@@ -264,10 +265,10 @@ fn Analysis.named_blocks(self, blocks: [numbered.Block]) -> List<Block<NodeId, E
 }
 
 fn Analysis.named_block(self, block: numbered.Block) -> Block<NodeId, EdgeId> {
-  claim @nodes.are_ids_of(result.nodes, block.nodes)
-    and @edges.are_ids_of(result.edges, block.edges)
+  claim @node_numbering.are_ids_of(result.nodes, block.nodes)
+    and @edge_numbering.are_ids_of(result.edges, block.edges)
 
-  Block { nodes: @nodes.ids_of(block.nodes), edges: @edges.ids_of(block.edges) }
+  Block { nodes: @node_numbering.ids_of(block.nodes), edges: @edge_numbering.ids_of(block.edges) }
 }
 
 fn Analysis.named_tree(self, tree: numbered.BlockTree) -> BlockTree<NodeId, EdgeId> {
@@ -275,7 +276,7 @@ fn Analysis.named_tree(self, tree: numbered.BlockTree) -> BlockTree<NodeId, Edge
 
   BlockTree {
     blocks: @named_blocks(tree.blocks),
-    cut_nodes: @nodes.ids_of(tree.cut_nodes),
+    cut_nodes: @node_numbering.ids_of(tree.cut_nodes),
     links: tree.links,
   }
 }

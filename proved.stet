@@ -116,7 +116,7 @@ pub fn analyze_twice(
   one = bridges.analyze(edges, nodes)
   two = bridges.analyze(other_edges, other_nodes)
   proof if is_same_graph {
-    bridges.order_is_ignored(one, edges, nodes, two, other_edges, other_nodes)
+    bridges.reordering_is_ignored(one, edges, nodes, two, other_edges, other_nodes)
     bridges.same_weak_points(one, two)
     bridges.same_blocks(one, two)
   }

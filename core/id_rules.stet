@@ -6,25 +6,26 @@ part of bridges
 // each distinct node id and an edge for each distinct edge id, which joins the numbers of the ends
 // of every listing with that id.
 pub spec fn Analysis.is_of(self, edges: [Edge<NodeId, EdgeId>], nodes: [NodeId]) -> Bool {
-  @nodes.is_of(node_ids(edges, nodes))
-    and @edges.is_of(edge_ids(edges))
-    and are_ends_of(@graph().edges, edges, @nodes, @edges)
+  @node_numbering.is_of(node_ids(edges, nodes))
+    and @edge_numbering.is_of(edge_ids(edges))
+    and are_ends_of(@graph().edges, edges, @node_numbering, @edge_numbering)
 }
 
 // Whether each listing's number has its ends' numbers. A repeat may have them the other way round.
 spec fn are_ends_of<NodeId: Copy + Owned, EdgeId: Copy + Owned>(
   by_number: [numbered.Ends],
   edges: [Edge<NodeId, EdgeId>],
-  node_ranks: Numbering<NodeId>,
-  edge_ranks: Numbering<EdgeId>,
+  node_numbering: Numbering<NodeId>,
+  edge_numbering: Numbering<EdgeId>,
 ) -> Bool {
   every index, edge in edges {
     every number, ends in by_number {
-      if edge_ranks.is_number_of(number, edge.id) {
-        (node_ranks.is_number_of(ends.a, edge.a) and node_ranks.is_number_of(ends.b, edge.b))
-          or (repeats(edges, index, edge_ranks.before)
-            and node_ranks.is_number_of(ends.a, edge.b)
-            and node_ranks.is_number_of(ends.b, edge.a))
+      if edge_numbering.is_number_of(number, edge.id) {
+        (node_numbering.is_number_of(ends.a, edge.a)
+            and node_numbering.is_number_of(ends.b, edge.b))
+          or (repeats(edges, index, edge_numbering.before)
+            and node_numbering.is_number_of(ends.a, edge.b)
+            and node_numbering.is_number_of(ends.b, edge.a))
       }
     }
   }
@@ -38,21 +39,24 @@ spec fn Analysis.agrees_with_comparisons(
   nodes: [NodeId],
 ) -> Bool {
   (every node in nodes {
-    any number in 0..@nodes.ids.size { @nodes.belongs_at(number, node) }
-  }) and every edge in edges { belongs_among(@graph().edges, edge, @nodes, @edges) }
+    any number in 0..@node_numbering.ids.size { @node_numbering.belongs_at(number, node) }
+  })
+    and every edge in edges {
+      belongs_among(@graph().edges, edge, @node_numbering, @edge_numbering)
+    }
 }
 
 // Whether a listing's id belongs at some edge's number, and its ends at that edge's ends.
 spec fn belongs_among<NodeId: Copy + Owned, EdgeId: Copy + Owned>(
   by_number: [numbered.Ends],
   edge: Edge<NodeId, EdgeId>,
-  node_ranks: Numbering<NodeId>,
-  edge_ranks: Numbering<EdgeId>,
+  node_numbering: Numbering<NodeId>,
+  edge_numbering: Numbering<EdgeId>,
 ) -> Bool {
   any number, ends in by_number {
-    edge_ranks.belongs_at(number, edge.id)
-      and (ends_belong_at(ends.a, ends.b, edge, node_ranks)
-        or ends_belong_at(ends.b, ends.a, edge, node_ranks))
+    edge_numbering.belongs_at(number, edge.id)
+      and (ends_belong_at(ends.a, ends.b, edge, node_numbering)
+        or ends_belong_at(ends.b, ends.a, edge, node_numbering))
   }
 }
 
@@ -61,12 +65,12 @@ spec fn ends_belong_at<NodeId: Copy + Owned, EdgeId: Copy + Owned>(
   a: Int,
   b: Int,
   edge: Edge<NodeId, EdgeId>,
-  ranks: Numbering<NodeId>,
+  id_numbering: Numbering<NodeId>,
 ) -> Bool {
-  ranks.belongs_at(a, edge.a)
-    and ranks.belongs_at(b, edge.b)
-    and ranks.before(edge.a, edge.b) == (a < b)
-    and ranks.before(edge.b, edge.a) == (b < a)
+  id_numbering.belongs_at(a, edge.a)
+    and id_numbering.belongs_at(b, edge.b)
+    and id_numbering.before(edge.a, edge.b) == (a < b)
+    and id_numbering.before(edge.b, edge.a) == (b < a)
 }
 
 spec fn Analysis.graph(self) -> Graph { @by_number.subject() }
@@ -74,7 +78,7 @@ spec fn Analysis.graph(self) -> Graph { @by_number.subject() }
 // Whether some pieces are the numbered ones, with ids in place of the numbers.
 spec fn Analysis.names_pieces(self, pieces: [List<NodeId>], by_number: [List<Size>]) -> Bool {
   pieces.size == by_number.size
-    and every i, piece in pieces { @nodes.are_ids_of(piece, by_number[i]) }
+    and every i, piece in pieces { @node_numbering.are_ids_of(piece, by_number[i]) }
 }
 
 spec fn Analysis.names_blocks(
@@ -83,8 +87,8 @@ spec fn Analysis.names_blocks(
   by_number: [numbered.Block],
 ) -> Bool {
   blocks.size == by_number.size and every i, block in blocks {
-    @nodes.are_ids_of(block.nodes, by_number[i].nodes)
-      and @edges.are_ids_of(block.edges, by_number[i].edges)
+    @node_numbering.are_ids_of(block.nodes, by_number[i].nodes)
+      and @edge_numbering.are_ids_of(block.edges, by_number[i].edges)
   }
 }
 
@@ -102,7 +106,7 @@ spec fn Analysis.names_tree(
   by_number: numbered.BlockTree,
 ) -> Bool {
   @names_blocks(tree.blocks, by_number.blocks)
-    and @nodes.are_ids_of(tree.cut_nodes, by_number.cut_nodes)
+    and @node_numbering.are_ids_of(tree.cut_nodes, by_number.cut_nodes)
     and tree.links == by_number.links
 }
 
@@ -200,14 +204,14 @@ spec fn Study.is_of(
   demands: [Demand<NodeId>],
 ) -> Bool {
   network = @by_number.subject()
-  identical(@nodes, analysis.nodes)
-    and identical(@edges, analysis.edges)
+  identical(@node_numbering, analysis.node_numbering)
+    and identical(@edge_numbering, analysis.edge_numbering)
     and identical(network.graph, analysis.graph())
     and network.sources.size == sources.size
     and network.demands.size == demands.size
-    and (every i, source in sources { @nodes.is_number_of(network.sources[i], source) })
+    and (every i, source in sources { @node_numbering.is_number_of(network.sources[i], source) })
     and every i, demand in demands {
-      @nodes.is_number_of(network.demands[i].node, demand.node)
+      @node_numbering.is_number_of(network.demands[i].node, demand.node)
         and network.demands[i].amount == demand.amount
     }
 }
@@ -219,18 +223,18 @@ spec fn study_ids<NodeId: Copy + Owned>(sources: [NodeId], demands: [Demand<Node
 
 // Whether the comparison is consistent on some ids, and on each of them with the graph's.
 spec fn Analysis.can_place_all(self, ids: [NodeId]) -> Bool {
-  is_order(ids, @nodes.before) and every id in ids { @nodes.can_place(id) }
+  is_order(ids, @node_numbering.before) and every id in ids { @node_numbering.can_place(id) }
 }
 
 spec fn Analysis.knows_all(self, ids: [NodeId]) -> Bool {
-  every id in ids { @nodes.knows(id) }
+  every id in ids { @node_numbering.knows(id) }
 }
 
 // Whether a list has the one number of each id, in the same order.
 spec fn Analysis.are_numbers_of(self, numbers: [Size], ids: [NodeId]) -> Bool {
   numbers.size == ids.size and every i, id in ids {
-    numbers[i] < @nodes.ids.size and every number in 0..@nodes.ids.size {
-      @nodes.is_number_of(number, id) == (number == numbers[i])
+    numbers[i] < @node_numbering.ids.size and every number in 0..@node_numbering.ids.size {
+      @node_numbering.is_number_of(number, id) == (number == numbers[i])
     }
   }
 }
@@ -244,39 +248,41 @@ spec fn Analysis.is_lowest_unknown(self, id: NodeId, given: [NodeId]) -> Bool {
 
 // The same for the id at an index, among the first `done`.
 spec fn Analysis.is_lowest_unknown_at(self, index: Int, given: [NodeId], done: Int) -> Bool {
-  0 <= index < done <= given.size and not @nodes.knows(given[index]) and every i in 0..done {
-    @nodes.knows(given[i])
-      or if i < index {
-        @nodes.before(given[index], given[i])
-      } else {
-        not @nodes.before(given[i], given[index])
-      }
-  }
+  0 <= index < done <= given.size
+    and not @node_numbering.knows(given[index])
+    and every i in 0..done {
+      @node_numbering.knows(given[i])
+        or if i < index {
+          @node_numbering.before(given[index], given[i])
+        } else {
+          not @node_numbering.before(given[i], given[index])
+        }
+    }
 }
 
 // Whether an id is the graph's own for the lowest node that has a negative amount.
 spec fn Analysis.is_lowest_negative(self, id: NodeId, demands: [Demand<NodeId>]) -> Bool {
-  any number, known in @nodes.ids {
+  any number, known in @node_numbering.ids {
     identical(known, id)
       and (any demand in demands {
-        demand.amount < 0 and @nodes.is_number_of(number, demand.node)
+        demand.amount < 0 and @node_numbering.is_number_of(number, demand.node)
       })
       and every demand in demands {
         demand.amount >= 0
-          or every lower in 0..number { not @nodes.is_number_of(lower, demand.node) }
+          or every lower in 0..number { not @node_numbering.is_number_of(lower, demand.node) }
       }
   }
 }
 
 // Whether a ranking is the numbered one, with ids in place of the numbers.
 spec fn names_ranking<Id: Copy + Owned>(
-  ranks: Numbering<Id>,
+  id_numbering: Numbering<Id>,
   ranking: [Ranked<Id>],
   by_number: [numbered.Ranked],
 ) -> Bool {
   ranking.size == by_number.size and every i, entry in by_number {
-    entry.id < ranks.ids.size
-      and identical(ranking[i].id, ranks.ids[entry.id])
+    entry.id < id_numbering.ids.size
+      and identical(ranking[i].id, id_numbering.ids[entry.id])
       and ranking[i].demand == entry.demand
       and ranking[i].node_count == entry.node_count
   }

@@ -86,5 +86,5 @@ fn Input.analyze(take self) -> Analysis<NodeId, EdgeId> fails DuplicateEdge<Edge
   // Dropping the numbers here frees their memory for the analysis.
   Input { edge_numbering, node_numbering, .. } = take self
   by_number = numbered.analyze(node_numbering.ids.size, ends)
-  Analysis { nodes: node_numbering, edges: edge_numbering, by_number }
+  Analysis { node_numbering: node_numbering, edge_numbering: edge_numbering, by_number }
 }

@@ -37,7 +37,7 @@ pub fn number<Id: Copy + Owned>(
   spec unsorted = mentions
   mentions.sort_with((a, b) => before(a.id, b.id))
   spec sorted = mentions
-  proof sorting_ranks(sorted, unsorted, given, before)
+  proof sorting_is_stable(sorted, unsorted, given, before)
 
   var distinct = List<Id>()
   for done, mention in take mentions {

@@ -2,12 +2,16 @@
 
 part of bridges
 
-// Whether `ranks` and `numbers` are what numbering some ids returns, if they're in an order.
-spec fn is_numbering<Id: Copy + Owned>(given: [Id], ranks: Numbering<Id>, numbers: [Size]) -> Bool {
-  is_order(given, ranks.before)
-    and ranks.is_of(given)
+// Whether `id_numbering` and `numbers` are what numbering some ids returns, if they're in an order.
+spec fn is_numbering<Id: Copy + Owned>(
+  given: [Id],
+  id_numbering: Numbering<Id>,
+  numbers: [Size],
+) -> Bool {
+  is_order(given, id_numbering.before)
+    and id_numbering.is_of(given)
     and numbers.size == given.size
-    and every i, id in given { ranks.is_number_of(numbers[i], id) }
+    and every i, id in given { id_numbering.is_number_of(numbers[i], id) }
 }
 
 // Whether the comparison of edge ids is consistent, and each of them has its own number.
@@ -77,7 +81,7 @@ proof fn ends_agree<NodeId: Copy + Owned, EdgeId: Copy + Owned>(
       input.node_numbering.before(one, two) == (numbers[x] < numbers[y])
     }
   } by {
-    numbering.numbers_compare(input.node_numbering, given, x, y, numbers[x], numbers[y])
+    numbering.compare_two_given(input.node_numbering, given, x, y, numbers[x], numbers[y])
   }
 }
 
@@ -115,7 +119,7 @@ proof fn conflicts_agree<NodeId: Copy + Owned, EdgeId: Copy + Owned>(input: Inpu
       edge_before(edge.id, id) == (input.edge_numbers[i] < number)
     }
   } by {
-    numbering.compares_by_number(
+    numbering.compare_given_with_kept(
       input.edge_numbering,
       edge_ids(edges),
       i,
@@ -134,9 +138,11 @@ proof fn merge_agrees<NodeId: Copy + Owned, EdgeId: Copy + Owned>(
   claim are_ends_of(merged, input.edges, input.node_numbering, input.edge_numbering)
 }
 
-// A consistent order agrees with the numbers on every pair of ids, and so on those that are
+// A consistent comparison agrees with the numbers on every pair of ids, and so on those that are
 // checked.
-proof fn orders_pass<NodeId: Copy + Owned, EdgeId: Copy + Owned>(input: Input<NodeId, EdgeId>) {
+proof fn consistent_comparisons_pass<NodeId: Copy + Owned, EdgeId: Copy + Owned>(
+  input: Input<NodeId, EdgeId>,
+) {
   require input.has_right_numbers()
   claim input.passes_checks()
 }

@@ -22,7 +22,7 @@ spec fn are_mentions<Id: Copy + Owned>(mentions: [Mention<Id>], given: [Id]) -> 
 }
 
 // Whether mentions are in order of their ids, and those that tie are in the order they were given.
-spec fn are_ranked<Id: Copy + Owned>(mentions: [Mention<Id>], before: Before<Id>) -> Bool {
+spec fn are_sorted_stably<Id: Copy + Owned>(mentions: [Mention<Id>], before: Before<Id>) -> Bool {
   every i, mention in mentions {
     every earlier in 0..i {
       not before(mention.id, mentions[earlier].id)
@@ -53,7 +53,7 @@ spec fn are_numbered<Id: Copy + Owned>(
     and (done == 0 or numbers[sorted[done - 1].index] == distinct.size - 1)
 }
 
-proof fn sorting_ranks<Id: Copy + Owned>(
+proof fn sorting_is_stable<Id: Copy + Owned>(
   sorted: [Mention<Id>],
   unsorted: [Mention<Id>],
   given: [Id],
@@ -66,7 +66,7 @@ proof fn sorting_ranks<Id: Copy + Owned>(
   }
 
   claim are_mentions(sorted, given)
-  claim if is_order(given, before) { are_ranked(sorted, before) }
+  claim if is_order(given, before) { are_sorted_stably(sorted, before) }
 
   // The sort is stable, which is why the first spelling of an id is the one that's kept.
   if is_order(given, before) {
@@ -89,7 +89,9 @@ proof fn next_mention<Id: Copy + Owned>(
   given: [Id],
   before: Before<Id>,
 ) {
-  require is_order(given, before) and are_mentions(sorted, given) and are_ranked(sorted, before)
+  require is_order(given, before)
+    and are_mentions(sorted, given)
+    and are_sorted_stably(sorted, before)
   require are_numbered(sorted, done, distinct, numbers, given, before) and done < sorted.size
   require (done == 0) == (distinct.size == 0)
 
@@ -111,30 +113,32 @@ proof fn next_mention<Id: Copy + Owned>(
 }
 
 // Two of the given ids compare as their numbers do.
-pub proof fn numbers_compare<Id: Copy + Owned>(
-  ranks: Numbering<Id>,
+pub proof fn compare_two_given<Id: Copy + Owned>(
+  id_numbering: Numbering<Id>,
   given: [Id],
   i: Int,
   j: Int,
   a: Int,
   b: Int,
 ) {
-  require is_order(given, ranks.before) and ranks.is_of(given)
-  require 0 <= i < given.size and ranks.is_number_of(a, given[i])
-  require 0 <= j < given.size and ranks.is_number_of(b, given[j])
-  claim ranks.before(given[i], given[j]) == (a < b)
+  require is_order(given, id_numbering.before) and id_numbering.is_of(given)
+  require 0 <= i < given.size and id_numbering.is_number_of(a, given[i])
+  require 0 <= j < given.size and id_numbering.is_number_of(b, given[j])
+  claim id_numbering.before(given[i], given[j]) == (a < b)
 }
 
-// So does one of them with an id of the numbering.
-pub proof fn compares_by_number<Id: Copy + Owned>(
-  ranks: Numbering<Id>,
+// So does one of the given ids with one that the numbering kept.
+pub proof fn compare_given_with_kept<Id: Copy + Owned>(
+  id_numbering: Numbering<Id>,
   given: [Id],
   i: Int,
   a: Int,
   b: Int,
 ) {
-  require is_order(given, ranks.before) and ranks.is_of(given)
-  require 0 <= i < given.size and ranks.is_number_of(a, given[i]) and 0 <= b < ranks.ids.size
-  claim ranks.before(given[i], ranks.ids[b]) == (a < b)
-    and ranks.before(ranks.ids[b], given[i]) == (b < a)
+  require is_order(given, id_numbering.before) and id_numbering.is_of(given)
+  require 0 <= i < given.size
+    and id_numbering.is_number_of(a, given[i])
+    and 0 <= b < id_numbering.ids.size
+  claim id_numbering.before(given[i], id_numbering.ids[b]) == (a < b)
+    and id_numbering.before(id_numbering.ids[b], given[i]) == (b < a)
 }

@@ -1,4 +1,4 @@
-// Why the order of the input changes no bridge, cut node or block. The ids get the same numbers, so
+// Why reordering the input changes no bridge, cut node or block. The ids get the same numbers, so
 // the numbered graphs differ only in which way round their edges are.
 
 part of bridges
@@ -18,19 +18,19 @@ internal spec fn is_within(
   }
 }
 
-spec fn goes_by_less(ranks: Numbering<Int>) -> Bool {
+spec fn goes_by_less(id_numbering: Numbering<Int>) -> Bool {
   every a: Int {
-    every b: Int { ranks.before(a, b) == (a < b) }
+    every b: Int { id_numbering.before(a, b) == (a < b) }
   }
 }
 
 spec fn Analysis.is_like(self, other: Analysis<NodeId, EdgeId>) -> Bool {
-  identical(@nodes.ids, other.nodes.ids)
-    and identical(@edges.ids, other.edges.ids)
+  identical(@node_numbering.ids, other.node_numbering.ids)
+    and identical(@edge_numbering.ids, other.edge_numbering.ids)
     and flips.are_flips(@graph(), other.graph())
 }
 
-internal proof fn order_is_ignored(
+internal proof fn reordering_is_ignored(
   one: Analysis<Int, Int>,
   edges: [Edge<Int, Int>],
   nodes: [Int],
@@ -38,29 +38,36 @@ internal proof fn order_is_ignored(
   other_edges: [Edge<Int, Int>],
   other_nodes: [Int],
 ) {
-  require one.is_of(edges, nodes) and goes_by_less(one.nodes) and goes_by_less(one.edges)
+  require one.is_of(edges, nodes)
+    and goes_by_less(one.node_numbering)
+    and goes_by_less(one.edge_numbering)
   require two.is_of(other_edges, other_nodes)
-    and goes_by_less(two.nodes)
-    and goes_by_less(two.edges)
+    and goes_by_less(two.node_numbering)
+    and goes_by_less(two.edge_numbering)
   require is_within(edges, nodes, other_edges, other_nodes)
     and is_within(other_edges, other_nodes, edges, nodes)
   claim one.is_like(two)
 
   same_mentions(edges, nodes, other_edges, other_nodes)
   same_mentions(other_edges, other_nodes, edges, nodes)
-  same_ids(one.nodes, node_ids(edges, nodes), two.nodes, node_ids(other_edges, other_nodes))
-  same_ids(one.edges, edge_ids(edges), two.edges, edge_ids(other_edges))
-  prove every id in one.edges.ids {
+  same_ids(
+    one.node_numbering,
+    node_ids(edges, nodes),
+    two.node_numbering,
+    node_ids(other_edges, other_nodes),
+  )
+  same_ids(one.edge_numbering, edge_ids(edges), two.edge_numbering, edge_ids(other_edges))
+  prove every id in one.edge_numbering.ids {
     any edge in edges { edge.id == id }
   }
 
   prove every edge in edges {
     every number, ends in one.graph().edges {
-      if one.edges.ids[number] == edge.id { two.graph().joins(number, ends.a, ends.b) }
+      if one.edge_numbering.ids[number] == edge.id { two.graph().joins(number, ends.a, ends.b) }
     }
   } by {
-    prove one.nodes.ids[ends.a] == edge.a and one.nodes.ids[ends.b] == edge.b
-    prove two.edges.is_number_of(number, edge.id)
+    prove one.node_numbering.ids[ends.a] == edge.a and one.node_numbering.ids[ends.b] == edge.b
+    prove two.edge_numbering.is_number_of(number, edge.id)
   }
 }
 
@@ -114,7 +121,8 @@ proof fn same_names(
   others_by_number: [numbered.Block],
   others: [Block<Int, Int>],
 ) {
-  require one.nodes.ids == two.nodes.ids and one.edges.ids == two.edges.ids
+  require one.node_numbering.ids == two.node_numbering.ids
+    and one.edge_numbering.ids == two.edge_numbering.ids
   require one.names_blocks(blocks, by_number) and two.names_blocks(others, others_by_number)
   require every block in by_number { others_by_number.has(block) }
   claim every block in blocks { others.has(block) }
