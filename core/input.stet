@@ -45,6 +45,7 @@ fn mentions<NodeId: Copy + Owned, EdgeId: Copy + Owned>(
 
   var ids = copy nodes
   for done, edge in edges {
+    // Each edge adds its ends just as `node_ids` does.
     invariant identical(ids, node_ids(edges[..done], nodes))
 
     ids.push(edge.a)
